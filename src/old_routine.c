@@ -1,0 +1,36 @@
+// The C side of old_routine.stet. It only converts values, and leaves the scaling to legacy/.
+// files: legacy
+// cc: -Ilegacy legacy/logscale.c -ffp-contract=off -lm
+#include <math.h>
+#include "logscale.h"
+#include "stet.h"
+
+static Volume to_volume(double cubic_meters) {
+  return (Volume){.units = llround(cubic_meters * 1e4)};
+}
+
+static struct flaw to_flaw(Defect defect) {
+  int length_cm = defect.to - defect.from;
+  if (defect.shape.kind == Shape_core) return (struct flaw){FLAW_CORE, length_cm, defect.shape.core};
+  return (struct flaw){FLAW_WEDGE, length_cm, defect.shape.wedge.width};
+}
+
+static OldScale scale_log(Timber timber) {
+  size_t count = timber.defects.size;
+  struct flaw *flaws = count == 0 ? NULL : stet_allocate(count * sizeof *flaws);
+  for (size_t i = 0; i < count; i++) flaws[i] = to_flaw(timber.defects.data[i]);
+
+  double rounded_cm = scale_diameter(timber.butt, timber.top);
+  double exact_cm = (timber.butt + timber.top) / 20.0;
+  return (OldScale){
+    .paid = to_volume(scale_net(rounded_cm, timber.length, flaws, count)),
+    .unrounded_paid = to_volume(scale_net(exact_cm, timber.length, flaws, count)),
+    .unrounded_gross = to_volume(scale_gross(exact_cm, timber.length)),
+  };
+}
+
+static OldScaleList old_routine_scale(TimberList logs) {
+  OldScaleList scales = {0};
+  for (size_t i = 0; i < logs.size; i++) stet_push(&scales, scale_log(logs.data[i]));
+  return scales;
+}
