@@ -1,0 +1,54 @@
+import ./logs { Diameter }
+
+const cylinder = Section { from: 100, to: 300, butt: 200, top: 200 }
+
+fn core(from: Centimeters, to: Centimeters, diameter: Diameter) -> Defect {
+  Defect { from, to, shape: :core(diameter) }
+}
+
+fn wedge(from: Centimeters, to: Centimeters, start: Bearing, width: Angle) -> Defect {
+  Defect { from, to, shape: :wedge(start, width) }
+}
+
+fn spoils_share(defects: [Defect], numerator: Int, denominator: Int) -> Bool {
+  spoiled_wood(defects, cylinder) * denominator == gross_wood(cylinder) * numerator
+}
+
+test "a defect is deducted only where it lies" {
+  expect spoils_share([core(0, 400, 100)], 1, 4)
+  expect spoils_share([core(0, 200, 100)], 1, 8)
+  expect spoils_share([wedge(250, 400, 350, 90)], 1, 16)
+  expect spoils_share([core(0, 100, 100), wedge(300, 400, 0, 90)], 0, 1)
+}
+
+test "wood spoiled by two defects is deducted once" {
+  expect spoils_share([core(100, 300, 100), core(100, 300, 60)], 1, 4)
+  expect spoils_share([core(100, 300, 100), wedge(100, 300, 0, 90)], 7, 16)
+  expect spoils_share([wedge(100, 300, 330, 60), wedge(100, 300, 0, 60)], 1, 4)
+  expect spoils_share([wedge(100, 250, 0, 90), wedge(150, 300, 0, 90)], 1, 4)
+}
+
+test "wedges that only touch are both deducted" {
+  expect spoils_share([wedge(100, 300, 270, 90), wedge(100, 300, 0, 90)], 1, 2)
+}
+
+test "a core stops at the bark" {
+  tapered = Section { from: 0, to: 10, butt: 200, top: 100 }
+  expect spoiled_wood([core(0, 10, 150)], tapered) == 10 * 360 * (150 * 150 + 100 * 100)
+}
+
+test "the order of defects doesn't matter, and nor does recording them twice" (
+  defects: List<Defect>,
+  section: Section,
+) {
+  expect spoiled_wood(defects.reversed() + defects, section) == spoiled_wood(defects, section)
+}
+
+test "one more defect costs no more than it would alone, and gives nothing back" (
+  defects: List<Defect>,
+  extra: Defect,
+  section: Section,
+) {
+  cost = spoiled_wood(defects + [extra], section) - spoiled_wood(defects, section)
+  expect 0 <= cost <= spoiled_wood([extra], section)
+}
