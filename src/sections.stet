@@ -47,6 +47,7 @@ pub fn divide(book: Handbook, timber: Timber) -> Division {
 
   // The crew loses the handbook's trim, and less than one step more.
   claim min(book.trim_cm, timber.length) <= result.trim < book.trim_cm + book.length_step_cm
+  claim result.sections.is_empty() == (timber.length < book.trim_cm + book.length_step_cm)
 
   step = book.length_step_cm
   most_steps = book.max_section_cm / step
