@@ -1,0 +1,116 @@
+// Reads a tally: a CSV file with a row for each log.
+import csv
+import ./logs { Angle, Bearing, Centimeters, Defect, Diameter, Length, Shape, Timber, full_circle }
+
+pub data Entry { load: Text, tag: Text, timber: Timber }
+
+pub data BadLine { line: Int, problem: Text }
+
+type Name = Text where not it.is_blank(), "can't be blank"
+
+data Row {
+  load: Name,
+  log: Name,
+  length_cm: Length,
+  butt_mm: Diameter,
+  top_mm: Diameter,
+  defects: Text,
+}
+
+Row is csv.Csv
+
+table DefectProblem | message: Str {
+  unreadable        | "should look like `core 0-150cm 80mm` or `wedge 0-150cm 350-20deg`"
+  backward          | "has to begin before it ends"
+  too_long          | "runs past the end of the log"
+  bad_core          | "has to be at least 1 mm wide, and no wider than the log"
+  bad_wedge         | "needs two different bearings from 0 to 360, or 0-360 for a full circle"
+}
+
+// One bad row refuses the whole tally, since a total that left it out would look complete.
+pub fn parse(text: Str) -> List<Entry> {
+  read_rows(text) catch failure {
+    fail match failure {
+      csv.ParseError(e) => BadLine { line: e.line, problem: "{e.kind.message()}" }
+      csv.RecordError(e) => BadLine { line: e.line, problem: "{e.column}: {e.message}" }
+      BadLine(e) => e
+    }
+  }
+}
+
+fn read_rows(text: Str) -> List<Entry> {
+  var reader = csv.named_reader(text, ',')
+  reader.rename_columns(name => name.trim())
+  for column in csv.column_names<Row>() {
+    if not reader.names.has(column) {
+      fail BadLine { line: reader.line, problem: "there's no column named {column}" }
+    }
+  }
+
+  var entries = List<Entry>(), line_of = Map<(Text, Text), Int>()
+  while reader.next() {
+    if reader.row.all(cell => cell.is_blank()) { continue }
+    line = reader.line
+    row = reader.decode<Row>(csv.RecordOptions { trim_cells: true })
+    first_line = line_of.get_or_insert((row.load, row.log), line)
+    if first_line != line {
+      fail BadLine {
+        line,
+        problem: "log {row.log} of load {row.load} is also on line {first_line}",
+      }
+    }
+
+    entries.push(Entry { load: row.load, tag: row.log, timber: row.timber(line) })
+  }
+
+  entries
+}
+
+fn Row.timber(self, line: Int) -> Timber {
+  var timber = Timber { length: @length_cm, butt: @butt_mm, top: @top_mm }
+  for written in @defects.split(';') {
+    if written.is_blank() { continue }
+    defect = parse_defect(written, timber) catch e {
+      fail BadLine { line, problem: "the defect `{written.trim()}` {e.message}" }
+    }
+
+    timber.defects.push(defect)
+  }
+
+  timber
+}
+
+fn parse_defect(text: Str, timber: Timber) -> Defect {
+  [kind, extent, size] = text.words().list() else fail DefectProblem.unreadable
+  shape = match kind {
+    "core" => parse_core(size, timber)
+    "wedge" => parse_wedge(size)
+    else => fail DefectProblem.unreadable
+  }
+
+  (from, to) = parse_range(extent, "cm") else fail DefectProblem.unreadable
+  if from >= to { fail DefectProblem.backward }
+  if to > timber.length { fail DefectProblem.too_long }
+  Defect { from: Centimeters(from), to: Centimeters(to), shape }
+}
+
+fn parse_core(size: Str, timber: Timber) -> Shape {
+  digits = size.strip_suffix("mm") else fail DefectProblem.unreadable
+  diameter = digits.to_u64() else fail DefectProblem.unreadable
+  if diameter < 1 or diameter > max(timber.butt, timber.top) { fail DefectProblem.bad_core }
+  :core(Diameter(diameter))
+}
+
+// A wedge runs clockwise from its first bearing to its second, so 350-20 is 30 degrees wide.
+fn parse_wedge(size: Str) -> Shape {
+  (start, end) = parse_range(size, "deg") else fail DefectProblem.unreadable
+  if start > full_circle or end > full_circle { fail DefectProblem.bad_wedge }
+  degrees = if start <= end { end - start } else { end + full_circle - start }
+  width = Angle.of(degrees) else fail DefectProblem.bad_wedge
+  :wedge(Bearing(start % full_circle), width)
+}
+
+fn parse_range(text: Str, unit: Str) -> (u64, u64)? {
+  (first, second) = (try text.strip_suffix(unit)).cut('-')
+  (try first.to_u64(), try (try second).to_u64())
+}

@@ -1,0 +1,67 @@
+const header = "load,log,length_cm,butt_mm,top_mm,defects\n"
+
+fn problem_in(text: Str) -> Text {
+  _ = parse(text) catch e { return "{e.line}: {e.problem}" }
+  "none"
+}
+
+fn defects_in(cell: Str) -> List<Defect> {
+  parse("{header}A,1,410,300,260,{cell}")[0].timber.defects
+}
+
+test "a tally is read as a spreadsheet or a person would write it" {
+  text = "\u{feff}log, load,crew,length_cm,top_mm,butt_mm,defects\r\n7, T 1 ,Ann,410,260,300,\r\n,,,,,,\r\n"
+  expect parse(text)
+    == [Entry { load: "T 1", tag: "7", timber: Timber { length: 410, butt: 300, top: 260 } }]
+  expect parse(header).is_empty()
+}
+
+test "defects are read with their places" {
+  expect defects_in("core 0-410cm 300mm;  wedge 20-90cm 350-20deg;") == [
+    Defect { from: 0, to: 410, shape: :core(300) },
+    Defect { from: 20, to: 90, shape: :wedge(350, 30) },
+  ]
+  expect defects_in("wedge 0-1cm 0-360deg")[0].shape == :wedge(0, 360)
+  expect defects_in("wedge 0-1cm 360-10deg")[0].shape == :wedge(0, 10)
+  expect defects_in("wedge 0-1cm 350-0deg")[0].shape == :wedge(350, 10)
+}
+
+test "a defect that can't be on the log is refused" {
+  (cell, problem) = each(
+    ("knot 0-10cm 5mm", DefectProblem.unreadable),
+    ("core 0-10 5", DefectProblem.unreadable),
+    ("core 0-10cm 5cm", DefectProblem.unreadable),
+    ("core -5-10cm 5mm", DefectProblem.unreadable),
+    ("core 0-10cm 5mm core 0-10cm 5mm", DefectProblem.unreadable),
+    ("core 10-10cm 5mm", DefectProblem.backward),
+    ("core 0-411cm 5mm", DefectProblem.too_long),
+    ("core 0-18446744073709551615cm 5mm", DefectProblem.too_long),
+    ("core 0-10cm 0mm", DefectProblem.bad_core),
+    ("core 0-10cm 301mm", DefectProblem.bad_core),
+    ("wedge 0-10cm 20-20deg", DefectProblem.bad_wedge),
+    ("wedge 0-10cm 360-0deg", DefectProblem.bad_wedge),
+    ("wedge 0-10cm 20-361deg", DefectProblem.bad_wedge),
+  )
+  expect problem_in("{header}A,1,410,300,260,{cell}") == "2: the defect `{cell}` {problem.message}"
+}
+
+test "a bad row is reported with its line" {
+  expect problem_in("") == "1: there's no column named load"
+  expect problem_in(header.replace("defects", "defect")) == "1: there's no column named defects"
+  expect problem_in("{header}A,1,410,0,260,") == "2: butt_mm: must be 1 to 20000"
+  expect problem_in("{header}\nA, ,410,300,260,") == "3: log: can't be blank"
+  expect problem_in("{header}A,1,410,300,260,\"") == "2: a quote isn't closed"
+}
+
+test "no log is paid for twice, though loads may reuse a tag" {
+  rows = "{header}A,1,410,300,260,\nB,1,410,300,260,\n"
+  expect parse(rows).size == 2
+  expect problem_in("{rows}A ,1,500,300,260,") == "4: log 1 of load A is also on line 2"
+}
+
+test "a damaged tally is read or refused, without a panic" (position: u8, new_char: Ascii?) {
+  var bytes = concat([header, "A,1,410,300,260,core 0-99cm 80mm; wedge 5-90cm 350-20deg\n"])
+  at = Int(position) % bytes.size
+  if new_char is some(char) { bytes[at] = char } else { bytes.truncate(at) }
+  _ = problem_in(bytes.utf8_lossy())
+}
