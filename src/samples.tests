@@ -11,3 +11,14 @@ pub const book = Handbook {
   diameter_rounding: :half_even,
   min_sound_percent: 50,
 }
+
+// A clean log, one whose defects overlap, one that the old routine wrongly culls, one that's too
+// defective by either method, and an offcut. The loads are interleaved.
+pub const tally_csv: Str = """
+  load,log,length_cm,butt_mm,top_mm,defects
+  North,1,410,205,195,
+  South,1,410,300,300,wedge 0-400cm 0-120deg; wedge 0-400cm 30-150deg
+  North,2,610,360,299,core 0-300cm 100mm; wedge 0-300cm 0-90deg
+  South,2,410,300,300,core 0-410cm 240mm
+  South,3,15,300,300,
+  """
