@@ -11,6 +11,7 @@ import ./tickets
 // Measures logs by a handbook.
 type Command =
   | measure(handbook: cli.File, tally: cli.File)  // list what each log and truckload is paid
+  | explain(handbook: cli.File, tally: cli.File, load: Text, log: Text)  // show one log's sections
 
 Command is cli.Cli
 
@@ -31,6 +32,12 @@ fn read_tally(file: cli.File) -> List<Entry> {
 fn report_for(command: Command) -> Text {
   match command {
     :measure(book, logs) => tickets.load_tickets(read_handbook(book), read_tally(logs))
+    :explain(book, logs, load, tag) => {
+      entries = read_tally(logs)
+      entry = entries.first_where(each => each.load == load and each.tag == tag)
+        else fail BadInput { message: "{logs.text()} has no log {tag} in load {load}" }
+      tickets.log_ticket(read_handbook(book), entry.timber)
+    }
   }
 }
 

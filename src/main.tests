@@ -34,6 +34,26 @@ test "measure prints a ticket for each truckload" with scenarios {
   })
 }
 
+test "explain shows one log's sections and trim" with scenarios {
+  expected = """
+    Part       Place cm  Diameter mm  Gross m³  Defects m³    Sound
+    Section 1     0-300      360-330    0.2810      0.0879   68.71%
+    Section 2   300-600      330-300    0.2343      0.0000  100.00%
+    Trim        600-610
+    Log           0-610      360-299    0.5153      0.0879   82.93%
+
+    The handbook asks for 50.00% sound wood. This log is accepted.
+    To pay: 0.4274 m³
+
+    """
+  with_tool(() => {
+    expect run_command("explain book.json tally.csv North 2") == CommandResult { stdout: expected }
+    expect run_command("explain book.json tally.csv South 2").stdout.contains("is too defective")
+    expect run_command("explain book.json tally.csv North 3")
+      == refusal("tally.csv has no log 3 in load North")
+  })
+}
+
 test "bad input is named, and nothing is printed" with scenarios {
   with_tool(() => {
     expect run_command("measure x tally.csv") == refusal("x: no such file or folder")

@@ -1,9 +1,11 @@
 // The tickets that say what a crew is paid for.
 import printf
 import unicode { Align }
+import ./deductions { gross_wood, spoiled_wood }
 import ./handbook { Handbook, Percent }
-import ./logs { Volume }
-import ./scaling { scale }
+import ./logs { Timber, Volume }
+import ./scaling { percent_sound, scale, to_volume }
+import ./sections { Section, divide }
 import ./tally { Entry }
 
 // Lists every log under its truckload, with the loads in the order that they first appear.
@@ -44,6 +46,46 @@ fn load_ticket(book: Handbook, entries: [Entry]) -> (Text, Volume) {
 
   rows.push(["Total", "", "{gross}", "{spoiled}", "", "{paid}"])
   (unicode.format_table(rows, ticket_columns), paid)
+}
+
+// Shows the working for one log, so that a crew can check it.
+pub fn log_ticket(book: Handbook, timber: Timber) -> Text uses nothing {
+  division = divide(book, timber)
+  var rows: List<List<Text>> = [
+    ["Part", "Place cm", "Diameter mm", "Gross m³", "Defects m³", "Sound"],
+  ]
+  for at, section in division.sections { rows.push(section_row(timber, at + 1, section)) }
+  rows.push(["Trim", "{timber.length - division.trim}-{timber.length}"])
+
+  scaled = scale(book, timber)
+  rows.push([
+    "Log",
+    "0-{timber.length}",
+    "{timber.butt}-{timber.top}",
+    "{scaled.gross}",
+    "{scaled.gross - scaled.sound}",
+    show_share(scaled.sound_percent),
+  ])
+
+  """
+    {unicode.format_table(rows, ticket_columns)}
+    The handbook asks for {book.min_sound_percent}% sound wood. This log is {scaled.verdict.label}.
+    To pay: {scaled.paid} m³
+
+    """
+}
+
+fn section_row(timber: Timber, number: Int, section: Section) -> List<Text> {
+  gross = gross_wood(section)
+  sound = gross - spoiled_wood(timber.defects, section)
+  [
+    "Section {number}",
+    "{section.from}-{section.to}",
+    "{section.butt}-{section.top}",
+    "{to_volume(gross)}",
+    "{to_volume(gross) - to_volume(sound)}",
+    show_share(percent_sound(sound, gross)),
+  ]
 }
 
 fn show_share(share: Percent?) -> Text {
