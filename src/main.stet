@@ -4,7 +4,9 @@
 import cli
 import io
 import system
+import ./comparison
 import ./handbook { Handbook }
+import ./load_report
 import ./tally { Entry }
 import ./tickets
 
@@ -12,6 +14,7 @@ import ./tickets
 type Command =
   | measure(handbook: cli.File, tally: cli.File)  // list what each log and truckload is paid
   | explain(handbook: cli.File, tally: cli.File, load: Text, log: Text)  // show one log's sections
+  | compare(handbook: cli.File, tally: cli.File)  // set each load beside the old routine's total
 
 Command is cli.Cli
 
@@ -38,6 +41,8 @@ fn report_for(command: Command) -> Text {
         else fail BadInput { message: "{logs.text()} has no log {tag} in load {load}" }
       tickets.log_ticket(read_handbook(book), entry.timber)
     }
+    :compare(book, logs) =>
+      load_report.report(comparison.compare(read_handbook(book), read_tally(logs)))
   }
 }
 

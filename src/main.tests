@@ -54,6 +54,22 @@ test "explain shows one log's sections and trim" with scenarios {
   })
 }
 
+test "compare sets each load beside the old routine's total" with scenarios {
+  expected = """
+    Load   Logs  Book m³  Old m³  Old - book         %  Rounding    Taper  Defects
+    North     2   0.5531  0.5640     +0.0109    +1.97%   +0.0142  -0.0037  +0.0004
+    South     3   0.1649  0.0000     -0.1649  -100.00%    0.0000   0.0000  -0.1649
+    Total     5   0.7180  0.5640     -0.1540   -21.45%   +0.0142  -0.0037  -0.1645
+
+    A plus means that the old routine paid more. The last three columns split the
+    difference by cause, in m³. Taper includes trim, and Defects includes rejections.
+
+    """
+  with_tool(() => {
+    expect run_command("compare book.json tally.csv") == CommandResult { stdout: expected }
+  })
+}
+
 test "bad input is named, and nothing is printed" with scenarios {
   with_tool(() => {
     expect run_command("measure x tally.csv") == refusal("x: no such file or folder")

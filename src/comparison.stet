@@ -1,0 +1,99 @@
+// Sets the old routine's volumes beside the book's, and says where the difference comes from.
+import ./handbook { Handbook, Percent }
+import ./logs { Volume }
+import ./old_routine { OldRoutine, OldScale }
+import ./scaling { Scale, scale }
+import ./tally { Entry }
+
+// What the two methods pay for some logs. The last three fields are how much more the old routine
+// pays for each reason, and they account for the whole difference.
+pub type Totals {
+  pub readonly logs: Int = 0,
+  pub readonly by_book: Volume = 0,
+  pub readonly by_old: Volume = 0,
+  pub readonly rounding: Volume = 0,
+  pub readonly taper: Volume = 0,
+  pub readonly defects: Volume = 0,
+}
+  claim @by_old - @by_book == @rounding + @taper + @defects
+
+fn Totals.of_log(book: Scale, legacy: OldScale) -> Totals {
+  claim result.logs == 1 and result.by_book == book.paid and result.by_old == legacy.paid
+
+  // A rejected log's shape makes no difference to its pay.
+  taper = if book.verdict is :too_defective {
+    Volume(0)
+  } else {
+    legacy.unrounded_gross - book.gross
+  }
+
+  Totals {
+    logs: 1,
+    by_book: book.paid,
+    by_old: legacy.paid,
+    rounding: legacy.paid - legacy.unrounded_paid,
+    taper,
+    defects: legacy.unrounded_paid - book.paid - taper,
+  }
+}
+
+fn Totals.plus(self, other: Totals) -> Totals {
+  Totals {
+    logs: @logs + other.logs,
+    by_book: @by_book + other.by_book,
+    by_old: @by_old + other.by_old,
+    rounding: @rounding + other.rounding,
+    taper: @taper + other.taper,
+    defects: @defects + other.defects,
+  }
+}
+
+pub fn Totals.difference(self) -> Volume { @by_old - @by_book }
+
+// Returns none if the book pays nothing for these logs.
+pub fn Totals.percent_of_book(self, volume: Volume) -> Percent? {
+  if @by_book == 0 { return none }
+  Percent.from_ratio(volume.units * 100, @by_book.units, :half_up)
+    else panic("the old routine's volumes are bounded, so the ratio fits")
+}
+
+pub data Compared { entry: read Entry, totals: Totals }
+
+pub fn compare(book: Handbook, entries: [Entry]) -> List<Compared> {
+  old_scales = OldRoutine.scale(entries.map(entry => entry.timber))
+  var compared = List<Compared>()
+  for at, entry in entries {
+    compared.push(Compared {
+      entry,
+      totals: Totals.of_log(scale(book, entry.timber), old_scales[at]),
+    })
+  }
+
+  compared
+}
+
+pub fn total(compared: [Compared]) -> Totals {
+  claim result.logs == compared.sum(log => log.totals.logs)
+  claim result.by_book == compared.sum(log => log.totals.by_book)
+  claim result.by_old == compared.sum(log => log.totals.by_old)
+
+  var totals = Totals {}
+  for log in compared { totals = totals.plus(log.totals) }
+  totals
+}
+
+// The groups are in the order that they first appear.
+pub fn totals_by<K: Key + Copy>(compared: [Compared], key: fn(Entry) -> K) -> Map<K, Totals> {
+  // **Each log counts once.** The groups add up to the whole tally.
+  claim result.values().sum(group => group.logs) == compared.sum(log => log.totals.logs)
+  claim result.values().sum(group => group.by_book) == compared.sum(log => log.totals.by_book)
+  claim result.values().sum(group => group.by_old) == compared.sum(log => log.totals.by_old)
+
+  var groups = Map<K, Totals>()
+  for log in compared {
+    edit group = groups.get_or_insert(key(log.entry), Totals {})
+    group = group.plus(log.totals)
+  }
+
+  groups
+}

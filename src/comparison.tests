@@ -1,0 +1,53 @@
+import ./logs { Defect, Timber }
+import ./samples { book }
+
+fn totals_of(take timber: Timber) -> Totals {
+  compare(book, [Entry { load: "A", tag: "1", timber }])[0].totals
+}
+
+fn causes(take timber: Timber) -> (Volume, Volume, Volume) {
+  totals = totals_of(timber)
+  (totals.rounding, totals.taper, totals.defects)
+}
+
+fn cylinder_with(take defects: List<Defect>) -> Timber {
+  Timber { length: 410, butt: 300, top: 300, defects }
+}
+
+test "the methods agree on a cylinder of whole centimeters with one defect" {
+  expect causes(cylinder_with([Defect { from: 0, to: 400, shape: :core(100) }])) == (0, 0, 0)
+}
+
+test "each of the old routine's faults is put down to its own cause" {
+  // It takes 20.6 cm for 21.
+  expect causes(Timber { length: 410, butt: 206, top: 206 }) == (0.0052, 0, 0)
+
+  // It takes a cone from 40 to 20.6 cm, which holds 0.2385, for a cylinder that holds 0.2121.
+  expect causes(Timber { length: 310, butt: 400, top: 200 }) == (0, -0.0264, 0)
+
+  // It takes a third off twice, and so culls a log that's two thirds sound.
+  third = Defect { from: 0, to: 400, shape: :wedge(0, 120) }
+  expect causes(cylinder_with([third, third])) == (0, 0, -0.1885)
+}
+
+test "a log that both methods reject shows no difference of any kind" {
+  rotten = Defect { from: 0, to: 400, shape: :wedge(0, 300) }
+  totals = totals_of(Timber { length: 410, butt: 405, top: 205, defects: [rotten] })
+  expect totals == Totals { logs: 1 } and totals.percent_of_book(0) is none
+}
+
+test "what the book pays doesn't depend on the old routine" (timber: Timber, answer: OldScale) {
+  OldRoutine.scale.answer_next([answer])
+  expect totals_of(timber).by_book == scale(book, timber).paid
+}
+
+type Truck = red | green | blue
+
+test "each load's total is that of its own logs" (loaded: List<(Truck, Timber)>) {
+  entries = loaded.map(((truck, timber)) => Entry { load: truck.name, tag: "1", timber })
+  groups = totals_by(compare(book, entries), entry => entry.load)
+  for truck in Truck.all {
+    own = entries.filter(entry => entry.load == truck.name)
+    expect (groups.get(truck.name) else Totals {}) == total(compare(book, own))
+  }
+}
