@@ -4,6 +4,7 @@
 import cli
 import io
 import system
+import ./chart
 import ./comparison
 import ./handbook { Handbook }
 import ./load_report
@@ -15,6 +16,7 @@ type Command =
   | measure(handbook: cli.File, tally: cli.File)  // list what each log and truckload is paid
   | explain(handbook: cli.File, tally: cli.File, load: Text, log: Text)  // show one log's sections
   | compare(handbook: cli.File, tally: cli.File)  // set each load beside the old routine's total
+  | chart(handbook: cli.File, tally: cli.File, chart.Classes)  // chart the difference by log size
 
 Command is cli.Cli
 
@@ -43,6 +45,8 @@ fn report_for(command: Command) -> Text {
     }
     :compare(book, logs) =>
       load_report.report(comparison.compare(read_handbook(book), read_tally(logs)))
+    :chart(book, logs, classes) =>
+      chart.draw(comparison.compare(read_handbook(book), read_tally(logs)), classes)
   }
 }
 

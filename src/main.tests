@@ -70,6 +70,38 @@ test "compare sets each load beside the old routine's total" with scenarios {
   })
 }
 
+test "chart shows the difference by diameter and length" with scenarios {
+  expected = """
+    How much more the old routine paid, as a percentage of what the book pays
+
+    Diameter  Logs           Rounding alone                  Whole difference
+    20-30 cm     1  +10.18%            │██████████  +10.18%            │██
+    30-40 cm     4   +0.24%            │            -28.16%      ▐█████│
+
+    Length
+    0-3 m        1      n/a                             n/a
+    3-6 m        3   +4.40%            │████▌       -52.34%  ██████████│
+    6-9 m        1   +0.33%            │▌            -0.44%            │
+
+    Rounding alone  0-3 m    3-6 m   6-9 m
+    20-30 cm            ·  +10.18%       ·
+    30-40 cm          n/a    0.00%  +0.33%
+
+    Whole difference  0-3 m     3-6 m   6-9 m
+    20-30 cm              ·   +10.18%       ·
+    30-40 cm            n/a  -100.00%  -0.44%
+
+    By diameter, the old rounding most favored 20-30 cm (1 log), at +10.18%.
+    By length, the old rounding most favored 3-6 m (3 logs), at +4.40%.
+
+    """
+  with_tool(() => {
+    expect run_command("chart book.json tally.csv --diameter-class 10 --length-class 300")
+      == CommandResult { stdout: expected }
+    expect run_command("chart book.json tally.csv --length-class 0").exit_code == 2
+  })
+}
+
 test "bad input is named, and nothing is printed" with scenarios {
   with_tool(() => {
     expect run_command("measure x tally.csv") == refusal("x: no such file or folder")
