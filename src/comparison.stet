@@ -54,12 +54,18 @@ pub fn Totals.difference(self) -> Volume { @by_old - @by_book }
 pub fn Totals.percent_of_book(self, volume: Volume) -> Percent? {
   if @by_book == 0 { return none }
   Percent.from_ratio(volume.units * 100, @by_book.units, :half_up)
-    else panic("the old routine's volumes are bounded, so the ratio fits")
+    else panic("the ratio fits, short of a million logs that are 20 m thick")
 }
 
 pub data Compared { entry: read Entry, totals: Totals }
 
 pub fn compare(book: Handbook, entries: [Entry]) -> List<Compared> {
+  // Every log is compared once, and its book volume is its own, whatever the old routine says.
+  claim result.size == entries.size
+  claim every at, log in result {
+    log.totals.logs == 1 and log.totals.by_book == scale(book, entries[at].timber).paid
+  }
+
   old_scales = OldRoutine.scale(entries.map(entry => entry.timber))
   var compared = List<Compared>()
   for at, entry in entries {

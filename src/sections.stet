@@ -45,6 +45,13 @@ pub fn divide(book: Handbook, timber: Timber) -> Division {
 
   claim every section in result.sections { section.to - section.from <= book.max_section_cm }
 
+  // Each section has the log's own taper.
+  claim every section in result.sections {
+    section.to <= timber.length
+      and section.butt == diameter_at(book, timber, section.from)
+      and section.top == diameter_at(book, timber, section.to)
+  }
+
   // The crew loses the handbook's trim, and less than one step more.
   claim min(book.trim_cm, timber.length) <= result.trim < book.trim_cm + book.length_step_cm
   claim result.sections.is_empty() == (timber.length < book.trim_cm + book.length_step_cm)
