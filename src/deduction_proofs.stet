@@ -93,7 +93,7 @@ proof fn stretch_is_uniform(
     stretch_is_uniform(defects, section, damage, from, to - 1)
     splits_continue(defects, from, to - 1, 360)
     slice_area(defects, to - 1, damage.core, 360, section.butt)
-    slice_area(defects, to - 1, damage.core, 360, section.top)
+    slice_area(defects, to - 1, damage.core, 360, section.top)  // Likewise at the other end.
   }
 }
 
@@ -140,6 +140,6 @@ proof fn loss_is_bounded(defects: [Defect], section: Section, end: Int) {
   if end > section.from {
     loss_is_bounded(defects, section, end - 1)
     slice_is_bounded(defects, end - 1, section.butt)
-    slice_is_bounded(defects, end - 1, section.top)
+    slice_is_bounded(defects, end - 1, section.top)  // Likewise at the other end.
   }
 }

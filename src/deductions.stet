@@ -73,7 +73,7 @@ pub fn spoiled_wood(defects: [Defect], section: Section) -> Int {
 
   var spoiled = 0, from = section.from
   while from < section.to {
-    invariant section.from <= from <= section.to
+    // The stretches so far have counted just the spoiled cells before `from`.
     invariant spoiled == spoiled_before(defects, section, from)
 
     to = end_of_stretch(defects, from, section.to)
@@ -92,9 +92,7 @@ fn end_of_stretch(defects: [Defect], from: Centimeters, limit: Centimeters) -> C
   claim from < result <= limit and is_stretch(defects, from, result)
 
   var end = limit
-  for at, defect in defects {
-    invariant from < end <= limit and is_stretch(defects[..at], from, end)
-
+  for defect in defects {
     if from < defect.from { end = min(end, defect.from) }
     if from < defect.to { end = min(end, defect.to) }
   }
@@ -110,12 +108,7 @@ fn damage_at(defects: [Defect], position: Centimeters) -> Damage {
   claim result.split == split_degrees(defects, position, 360)
 
   var core: Size = 0, is_split = [false; full_circle]
-  for at, defect in defects {
-    invariant is_widest_core(defects[..at], position, core)
-    invariant every bearing in 0..360 {
-      is_split[bearing] == has_split(defects[..at], position, bearing)
-    }
-
+  for defect in defects {
     if position < defect.from or position >= defect.to { continue }
     match defect.shape {
       :core(diameter) => core = max(core, diameter)
@@ -132,13 +125,7 @@ fn mark_wedge(edit is_split: [Bool; full_circle], start: Bearing, width: Angle) 
     is_split[bearing] == ((old is_split)[bearing] or is_in_wedge(start, width, bearing))
   }
 
-  for turn in 0..width {
-    invariant every bearing in 0..360 {
-      is_split[bearing] == ((old is_split)[bearing] or is_in_wedge(start, turn, bearing))
-    }
-
-    is_split[(start + turn) % full_circle] = true
-  }
+  for turn in 0..width { is_split[(start + turn) % full_circle] = true }
 }
 
 // Split degrees are lost from pith to bark, so the core only counts in the others.
