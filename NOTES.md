@@ -17,3 +17,26 @@
    threshold.
 5. Every log counts once in its truckload's total, and once in the chart.
 6. What a crew is owed by the book never depends on the old routine.
+
+## Other rules
+- A log gets the fewest sections that the handbook allows, as equal as whole steps can be, with the
+  longer ones at the butt.
+- A log with no room for the trim and one step is "too short", and is paid nothing. One whose
+  diameters round to zero is accepted, with no volume.
+- A defect in the trim costs nothing. A core is cut off at the bark, at each end of a section.
+- Within one section, a defect costs the same wherever it lies along it.
+- The threshold applies to the whole log without its trim, and not to each section. A sound share
+  is shown rounded down, so a rejected log never looks as if it met the threshold.
+- Each log's volumes are rounded to 0.0001 m³ before they're added, so tickets add up as printed.
+  `explain` rounds each section separately, so its rows can differ from the log's in the last place.
+- One bad row refuses the whole tally. That includes a tag that's repeated within a load, a defect
+  that runs past the end of its log, and a core that's wider than both ends. Blank rows are skipped.
+- Names of loads and logs are compared exactly, apart from the spaces around them. A load's rows
+  needn't be together, and loads are listed in the order that they first appear.
+- A log may be wider at the top than at the butt. It can be up to 200 m long and 20 m thick.
+- In a comparison, Taper is the old routine's unrounded gross volume less the book's, or nothing
+  for a log that the book rejects as too defective. So it also holds any difference in trim, and the
+  handbook's own rounding. Defects is what's left after Rounding and Taper.
+- The chart classes a log by its measured length and the mean of its measured ends. A class includes
+  its lower bound. Its percentage is of the class's whole book volume, and is "n/a" if that's zero.
+  A dot in a grid means that there are no such logs. Each column of bars has its own scale.
