@@ -61,9 +61,9 @@ For every handbook and log:
   measured length. The trim is less than one step over the handbook's.
 - A log is rejected as too defective when its exact sound share is below the threshold, and only
   then. An accepted log is paid its sound volume, to the nearest 0.0001 m³.
-- In a comparison, each log's book volume is the same whatever the old routine answers. The totals
-  of the loads, or of the size classes, add up to those of all the logs, and the three causes add up
-  to the difference.
+- In a comparison, each log's book volume is the same whatever the old routine answers. The loads'
+  log counts, book volumes and old volumes add up to the whole tally's, and so do the size classes'.
+  The three causes add up to the difference.
 
 ## What's only tested
 - Reading the files, the totals that `measure` prints, and all printing and drawing.
