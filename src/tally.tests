@@ -1,3 +1,5 @@
+import ./harvests { Harvest, csv_of, entries_of }
+
 const header = "load,log,length_cm,butt_mm,top_mm,defects\n"
 
 fn problem_in(text: Str) -> Text {
@@ -24,6 +26,24 @@ test "defects are read with their places" {
   expect defects_in("wedge 0-1cm 0-360deg")[0].shape == :wedge(0, 360)
   expect defects_in("wedge 0-1cm 360-10deg")[0].shape == :wedge(0, 10)
   expect defects_in("wedge 0-1cm 350-0deg")[0].shape == :wedge(350, 10)
+}
+
+test "a core may be as wide as the wider end, whichever that is" {
+  row = "{header}A,1,410,{each("300,260", "260,300", "300,300")}"
+  expect parse("{row},core 0-10cm 300mm")[0].timber.defects[0].shape == :core(300)
+  expect problem_in("{row},core 0-10cm 301mm").ends_with(DefectProblem.bad_core.message)
+}
+
+test "every defect of a log is kept, and checked, however many there are" {
+  defects = List.filled_by(400, at => Defect { from: at, to: at + 1, shape: :core(80) })
+  cell = defects.map(defect => "core {defect.from}-{defect.to}cm 80mm").join(each(";", "; ;"))
+  expect defects_in(cell) == defects
+  expect defects_in("{cell};knot") fails BadLine { line: 2, .. }
+}
+
+test "a tally reads back as it was written" (harvest: Harvest) {
+  entries = entries_of(harvest)
+  expect parse(csv_of(entries)) == entries
 }
 
 test "a defect that can't be on the log is refused" {

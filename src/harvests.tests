@@ -1,0 +1,69 @@
+// Generated tallies. A generated Timber's defects mostly miss the log, so these are fitted to it.
+import ./logs { Angle, Bearing, Defect, Shape, Timber }
+import ./tally { Entry }
+
+// With only three loads, a load's rows are often apart.
+pub type Truck = red | green | blue
+pub type UsualLength = Int where 1 <= it <= 1300
+pub type UsualDiameter = Int where 1 <= it <= 900
+pub type Tenths = Int where 0 <= it <= 10  // of a log's length, or of its wider end
+
+pub type FlawShape = core(Tenths) | wedge(Bearing, Angle)
+pub data Flaw { ends: (Tenths, Tenths), shape: FlawShape }
+
+pub data Felled {
+  truck: Truck,
+  length: UsualLength,
+  butt: UsualDiameter,
+  top: UsualDiameter,
+  flaws: List<Flaw>,
+}
+
+pub type Harvest = List<Felled> where it.size <= 20
+
+fn Felled.defect_for(self, flaw: Flaw) -> Defect {
+  from = (@length - 1) * min(flaw.ends.0, flaw.ends.1) / 10
+  to = (@length - 1) * max(flaw.ends.0, flaw.ends.1) / 10 + 1
+  shape: Shape = match flaw.shape {
+    :core(tenths) => :core(max(max(@butt, @top) * tenths / 10, 1))
+    :wedge(_, 360) => :wedge(0, 360)  // A tally has only one way to write a full circle.
+    :wedge(start, width) => :wedge(start, width)
+  }
+
+  Defect { from, to, shape }
+}
+
+pub fn Felled.timber(self) -> Timber {
+  Timber { length: @length, butt: @butt, top: @top, defects: @flaws.map(flaw => @defect_for(flaw)) }
+}
+
+// Each load numbers its logs from 1, so loads share tags.
+pub fn entries_of(harvest: [Felled]) -> List<Entry> {
+  var entries = List<Entry>()
+  for at, log in harvest {
+    number = harvest[..at].count(earlier => earlier.truck == log.truck) + 1
+    entries.push(Entry { load: log.truck.name, tag: "{number}", timber: log.timber() })
+  }
+
+  entries
+}
+
+fn defect_text(defect: Defect) -> Text {
+  place = "{defect.from}-{defect.to}cm"
+  match defect.shape {
+    :core(diameter) => "core {place} {diameter}mm"
+    :wedge(_, 360) => "wedge {place} 0-360deg"
+    :wedge(start, width) => "wedge {place} {start}-{(start + width) % 360}deg"
+  }
+}
+
+pub fn csv_of(entries: [Entry]) -> Text {
+  var text = "load,log,length_cm,butt_mm,top_mm,defects\n"
+  for entry in entries {
+    timber = entry.timber
+    defects = timber.defects.map(defect => defect_text(defect)).join("; ")
+    text.add("{entry.load},{entry.tag},{timber.length},{timber.butt},{timber.top},{defects}\n")
+  }
+
+  text
+}
