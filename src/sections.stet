@@ -19,11 +19,13 @@ pub fn diameter_at(book: Handbook, timber: Timber, position: Centimeters) -> Sca
   // Both sides are multiplied by the log's length, to keep them whole.
   spec exact = timber.butt * timber.length + (timber.top - timber.butt) * position
   spec step = book.diameter_step_mm * timber.length
+  spec lost = exact - result * timber.length
   claim result % book.diameter_step_mm == 0
-  claim if book.diameter_rounding is :down {
-    0 <= exact - result * timber.length < step
-  } else {
-    -step <= 2 * (exact - result * timber.length) <= step
+  claim match book.diameter_rounding {
+    :down => 0 <= lost < step
+    :half_up => -step <= 2 * lost < step
+    :half_even => -step <= 2 * lost <= step
+      and (-step < 2 * lost < step or (result / book.diameter_step_mm) % 2 == 0)
   }
 
   weighted = timber.butt * (timber.length - position) + timber.top * position
