@@ -67,6 +67,19 @@ fn read_rows(text: Str) -> List<Entry> {
 }
 
 fn Row.timber(self, line: Int) -> Timber {
+  claim if succeeds {
+    result.length == @length_cm and result.butt == @butt_mm and result.top == @top_mm
+  }
+
+  // No defect is dropped, since the wood that it spoils would be paid for.
+  claim if succeeds {
+    result.defects.size == @defects.split(';').list().count(written => not written.is_blank())
+  }
+
+  claim if succeeds {
+    every defect in result.defects { fits_in(result, defect) }
+  }
+
   var timber = Timber { length: @length_cm, butt: @butt_mm, top: @top_mm }
   for written in @defects.split(';') {
     if written.is_blank() { continue }
@@ -78,6 +91,16 @@ fn Row.timber(self, line: Int) -> Timber {
   }
 
   timber
+}
+
+spec fn fits_in(timber: Timber, defect: Defect) -> Bool {
+  defect.to <= timber.length
+    and if defect.shape is :core(diameter) { can_hold_core(timber, diameter) } else { true }
+}
+
+// Either end may be the wider one.
+spec fn can_hold_core(timber: Timber, diameter: Int) -> Bool {
+  diameter >= 1 and (diameter <= timber.butt or diameter <= timber.top)
 }
 
 fn parse_defect(text: Str, timber: Timber) -> Defect {
@@ -95,6 +118,13 @@ fn parse_defect(text: Str, timber: Timber) -> Defect {
 }
 
 fn parse_core(size: Str, timber: Timber) -> Shape {
+  // A core that can be read is refused only if the log can't hold it.
+  claim if size.strip_suffix("mm")?.to_u64() is some(written) and can_hold_core(timber, written) {
+    succeeds and result is :core(kept) and kept == written
+  } else {
+    fails
+  }
+
   digits = size.strip_suffix("mm") else fail DefectProblem.unreadable
   diameter = digits.to_u64() else fail DefectProblem.unreadable
   if diameter < 1 or diameter > max(timber.butt, timber.top) { fail DefectProblem.bad_core }
