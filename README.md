@@ -59,9 +59,12 @@ For every handbook and log:
   least one defect reaches, and is never more than the section holds.
 - A log's sections lie end to end, follow its taper, and with the trim add up exactly to its
   measured length. The trim is less than one step over the handbook's.
+- A section's diameters are rounded once, in the handbook's way, even when they're halfway.
 - A log is rejected as too defective when its exact sound share is below the threshold, and only
   then. An accepted log is paid its sound volume, to the nearest 0.0001 m³.
-- In a comparison, each log's book volume is the same whatever the old routine answers. The loads'
+- Once a row has been split into cells, its log has as many defects as were written, and each fits in
+  the log. A core's width is accepted just when it's from 1 mm to that of the log's wider end.
+ log's book volume is the same whatever the old routine answers. The loads'
   log counts, book volumes and old volumes add up to the whole tally's, and so do the size classes'.
   The three causes add up to the difference.
 
