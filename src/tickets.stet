@@ -4,33 +4,33 @@ import unicode { Align }
 import ./deductions { gross_wood, spoiled_wood }
 import ./handbook { Handbook, Percent }
 import ./logs { Timber, Volume }
+import ./pay { Measured, add_up, by_load, measure }
 import ./scaling { percent_sound, scale, to_volume }
 import ./sections { Section, divide }
 import ./tally { Entry }
 
 // Lists every log under its truckload, with the loads in the order that they first appear.
 pub fn load_tickets(book: Handbook, entries: [Entry]) -> Text uses nothing {
-  var text = "", paid = Volume(0)
-  for load, load_entries in entries.group_by(entry => entry.load) {
-    (ticket, load_paid) = load_ticket(book, load_entries)
-    text.add("Load {printf.replace_control_chars(load)}\n{ticket}\n")
-    paid += load_paid
+  logs = measure(book, entries)
+  var text = ""
+  for load, own in by_load(logs) {
+    text.add("Load {printf.replace_control_chars(load)}\n{load_ticket(own)}\n")
   }
 
+  paid = add_up(logs).paid
   text.add("To pay: {paid} m³, from {entries.size.with_noun("log", "logs")}\n")
   text
 }
 
 const ticket_columns: List<Align> = [:left, :right, :right, :right, :right, :right]
 
-fn load_ticket(book: Handbook, entries: [Entry]) -> (Text, Volume) {
+fn load_ticket(logs: [Measured]) -> Text {
   var rows: List<List<Text>> = [["Log", "Length cm", "Gross m³", "Defects m³", "Sound", "Paid m³"]]
-  var gross = Volume(0), spoiled = Volume(0), paid = Volume(0)
-  for entry in entries {
-    scaled = scale(book, entry.timber)
+  for log in logs {
+    scaled = log.scaled
     var row: List<Text> = [
-      entry.tag,
-      "{entry.timber.length}",
+      log.entry.tag,
+      "{log.entry.timber.length}",
       "{scaled.gross}",
       "{scaled.gross - scaled.sound}",
       show_share(scaled.sound_percent),
@@ -38,14 +38,11 @@ fn load_ticket(book: Handbook, entries: [Entry]) -> (Text, Volume) {
     ]
     if scaled.verdict is not :accepted { row.push(scaled.verdict.label) }
     rows.push(row)
-
-    gross += scaled.gross
-    spoiled += scaled.gross - scaled.sound
-    paid += scaled.paid
   }
 
-  rows.push(["Total", "", "{gross}", "{spoiled}", "", "{paid}"])
-  (unicode.format_table(rows, ticket_columns), paid)
+  sums = add_up(logs)
+  rows.push(["Total", "", "{sums.gross}", "{sums.gross - sums.sound}", "", "{sums.paid}"])
+  unicode.format_table(rows, ticket_columns)
 }
 
 // Shows the working for one log, so that a crew can check it.
