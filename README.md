@@ -64,12 +64,16 @@ For every handbook and log:
   then. An accepted log is paid its sound volume, to the nearest 0.0001 m³.
 - Once a row has been split into cells, its log has as many defects as were written, and each fits in
   the log. A core's width is accepted just when it's from 1 mm to that of the log's wider end.
- log's book volume is the same whatever the old routine answers. The loads'
+- In `measure`, each log is in its own load, once. Each total is the sum of its logs' volumes, and
+  the loads' pay adds up to the whole tally's. Putting those figures on the ticket is only tested.
+- In a comparison, each log's book volume is the same whatever the old routine answers. The loads'
   log counts, book volumes and old volumes add up to the whole tally's, and so do the size classes'.
   The three causes add up to the difference.
 
 ## What's only tested
-- Reading the files, the totals that `measure` prints, and all printing and drawing.
+- The rest of reading the files, including each defect's place and bearings. Generated tallies are
+  written out and read back.
+- All printing and drawing. What `measure` and `explain` print is read back for generated logs.
 - That a log goes in the right load and size class, and a difference under the right cause.
 - The constant that turns exact units into cubic meters, and that sections are as few and as equal
   as they can be.
