@@ -78,10 +78,18 @@ pub fn compare(book: Handbook, entries: [Entry]) -> List<Compared> {
   compared
 }
 
+// Every figure, including each cause, is the sum of the logs' own.
+pub spec fn is_total_of(totals: Totals, compared: [Compared]) -> Bool {
+  totals.logs == compared.sum(log => log.totals.logs)
+    and totals.by_book.units == compared.sum(log => log.totals.by_book.units)
+    and totals.by_old.units == compared.sum(log => log.totals.by_old.units)
+    and totals.rounding.units == compared.sum(log => log.totals.rounding.units)
+    and totals.taper.units == compared.sum(log => log.totals.taper.units)
+    and totals.defects.units == compared.sum(log => log.totals.defects.units)
+}
+
 pub fn total(compared: [Compared]) -> Totals {
-  claim result.logs == compared.sum(log => log.totals.logs)
-  claim result.by_book == compared.sum(log => log.totals.by_book)
-  claim result.by_old == compared.sum(log => log.totals.by_old)
+  claim is_total_of(result, compared)
 
   var totals = Totals {}
   for log in compared { totals = totals.plus(log.totals) }
@@ -94,6 +102,12 @@ pub fn totals_by<K: Key + Copy>(compared: [Compared], key: fn(Entry) -> K) -> Ma
   claim result.values().sum(group => group.logs) == compared.sum(log => log.totals.logs)
   claim result.values().sum(group => group.by_book) == compared.sum(log => log.totals.by_book)
   claim result.values().sum(group => group.by_old) == compared.sum(log => log.totals.by_old)
+
+  // **In its own group.** Each log has a group, and a group totals just the logs that have its key.
+  claim every log in compared { result.has(key(log.entry)) }
+  tested claim every name, group in result {
+    is_total_of(group, compared.filter(log => key(log.entry) == name))
+  }
 
   var groups = Map<K, Totals>()
   for log in compared {
