@@ -54,6 +54,13 @@ test "explain shows one log's sections and trim" with scenarios {
   })
 }
 
+test "explain finds a log by names that were copied with their spaces" with scenarios {
+  with_tool(() => {
+    expect run_command("explain book.json tally.csv ' North' '2\u{a0}'")
+      == run_command("explain book.json tally.csv North 2")
+  })
+}
+
 test "compare sets each load beside the old routine's total" with scenarios {
   expected = """
     Load   Logs  Book m³  Old m³  Old - book         %  Rounding    Taper  Defects

@@ -79,6 +79,20 @@ test "no log is paid for twice, though loads may reuse a tag" {
   expect problem_in("{rows}A ,1,500,300,260,") == "4: log 1 of load A is also on line 2"
 }
 
+test "a repeated log is refused, however its names were typed" {
+  names = each(
+    "José 1\u{a0},7",
+    "José 1,\u{a0}7",
+    "José\u{a0}1,7",
+    "José 1,7\u{200e}",
+    "\u{feff}José 1,7",
+    "Jose\u{301} 1,7",
+    "\"José 1\n\",7",
+  )
+  expect problem_in("{header}José 1,7,410,300,260,\n{names},410,300,260,")
+    == "3: log 7 of load José 1 is also on line 2"
+}
+
 test "a damaged tally is read or refused, without a panic" (position: u8, new_char: Ascii?) {
   var bytes = concat([header, "A,1,410,300,260,core 0-99cm 80mm; wedge 5-90cm 350-20deg\n"])
   at = Int(position) % bytes.size
