@@ -31,8 +31,10 @@
   `explain` rounds each section separately, so its rows can differ from the log's in the last place.
 - One bad row refuses the whole tally. That includes a tag that's repeated within a load, a defect
   that runs past the end of its log, and a core that's wider than both ends. Blank rows are skipped.
-- Names of loads and logs are compared exactly, apart from the spaces around them. A load's rows
-  needn't be together, and loads are listed in the order that they first appear.
+- Names of loads and logs that read the same are the same, in the tally and on the command line.
+  Invisible characters and the spaces around a name are dropped, any gap inside it is one space, and
+  it doesn't matter how an accent was typed. Capitals and leading zeros count.
+- A load's rows needn't be together, and loads are listed in the order that they first appear.
 - A log may be wider at the top than at the butt. It can be up to 200 m long and 20 m thick.
 - In a comparison, Taper is the old routine's unrounded gross volume less the book's, or nothing
   for a log that the book rejects as too defective. So it also holds any difference in trim, and the

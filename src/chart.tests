@@ -1,10 +1,10 @@
 import ./comparison { compare }
 import ./logs { Diameter }
-import ./samples { book }
+import ./samples { book, named }
 import ./tally { Entry }
 
 fn entries_for(timbers: [Timber]) -> List<Entry> {
-  timbers.map(timber => Entry { load: "A", tag: "1", timber })
+  timbers.map(timber => Entry { load: named("A"), tag: named("1"), timber })
 }
 
 fn chart_of(timbers: [Timber], classes: Classes = Classes {}) -> Text {

@@ -1,8 +1,8 @@
 import ./logs { Defect, Timber }
-import ./samples { book }
+import ./samples { book, named }
 
 fn totals_of(take timber: Timber) -> Totals {
-  compare(book, [Entry { load: "A", tag: "1", timber }])[0].totals
+  compare(book, [Entry { load: named("A"), tag: named("1"), timber }])[0].totals
 }
 
 fn causes(take timber: Timber) -> (Volume, Volume, Volume) {
@@ -44,10 +44,11 @@ test "what the book pays doesn't depend on the old routine" (timber: Timber, ans
 type Truck = red | green | blue
 
 test "each load's total is that of its own logs" (loaded: List<(Truck, Timber)>) {
-  entries = loaded.map(((truck, timber)) => Entry { load: truck.name, tag: "1", timber })
+  entries =
+    loaded.map(((truck, timber)) => Entry { load: named(truck.name), tag: named("1"), timber })
   groups = totals_by(compare(book, entries), entry => entry.load)
   for truck in Truck.all {
-    own = entries.filter(entry => entry.load == truck.name)
-    expect (groups.get(truck.name) else Totals {}) == total(compare(book, own))
+    own = entries.filter(entry => entry.load == named(truck.name))
+    expect (groups.get(named(truck.name)) else Totals {}) == total(compare(book, own))
   }
 }

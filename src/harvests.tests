@@ -1,5 +1,6 @@
 // Generated tallies. A generated Timber's defects mostly miss the log, so these are fitted to it.
 import ./logs { Angle, Bearing, Defect, Shape, Timber }
+import ./samples { named }
 import ./tally { Entry }
 
 // With only three loads, a load's rows are often apart.
@@ -42,7 +43,11 @@ pub fn entries_of(harvest: [Felled]) -> List<Entry> {
   var entries = List<Entry>()
   for at, log in harvest {
     number = harvest[..at].count(earlier => earlier.truck == log.truck) + 1
-    entries.push(Entry { load: log.truck.name, tag: "{number}", timber: log.timber() })
+    entries.push(Entry {
+      load: named(log.truck.name),
+      tag: named("{number}"),
+      timber: log.timber(),
+    })
   }
 
   entries

@@ -7,7 +7,10 @@ pub fn report(compared: [Compared]) -> Text {
   var rows: List<List<Text>> = [
     ["Load", "Logs", "Book m³", "Old m³", "Old - book", "%", "Rounding", "Taper", "Defects"],
   ]
-  for load, totals in totals_by(compared, entry => entry.load) { rows.push(row(load, totals)) }
+  for load, totals in totals_by(compared, entry => entry.load) {
+    rows.push(row(load.text(), totals))
+  }
+
   rows.push(row("Total", total(compared)))
 
   """

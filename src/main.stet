@@ -8,13 +8,14 @@ import ./chart
 import ./comparison
 import ./handbook { Handbook }
 import ./load_report
+import ./names { Name }
 import ./tally { Entry }
 import ./tickets
 
 // Measures logs by a handbook.
 type Command =
   | measure(handbook: cli.File, tally: cli.File)  // list what each log and truckload is paid
-  | explain(handbook: cli.File, tally: cli.File, load: Text, log: Text)  // show one log's sections
+  | explain(handbook: cli.File, tally: cli.File, load: Name, log: Name)  // show one log's sections
   | compare(handbook: cli.File, tally: cli.File)  // set each load beside the old routine's total
   | chart(handbook: cli.File, tally: cli.File, chart.Classes)  // chart the difference by log size
 

@@ -1,6 +1,7 @@
 // Adds up what crews are paid, for each truckload and for the whole tally.
 import ./handbook { Handbook }
 import ./logs { Volume }
+import ./names { Name }
 import ./scaling { Scale, scale }
 import ./tally { Entry }
 
@@ -41,7 +42,7 @@ pub fn add_up(logs: [Measured]) -> Sums {
 }
 
 // The loads are in the order that they first appear.
-pub fn by_load(logs: [Measured]) -> Map<Text, List<Measured>> {
+pub fn by_load(logs: [Measured]) -> Map<Name, List<Measured>> {
   // **Each log counts once,** in its own load.
   claim every log in logs { result.has(log.entry.load) }
   claim every load, own in result { identical(own, logs.filter(log => log.entry.load == load)) }

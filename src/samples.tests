@@ -1,5 +1,8 @@
 // Values that several modules' tests share.
 import ./handbook { Handbook }
+import ./names { Name }
+
+pub fn named(typed: Str) -> Name { Name.read(typed) else panic("a test's names aren't blank") }
 
 pub const handbook_json: Str = embed "../examples/handbook.json"
 

@@ -1,12 +1,11 @@
 // Reads a tally: a CSV file with a row for each log.
 import csv
 import ./logs { Angle, Bearing, Centimeters, Defect, Diameter, Length, Shape, Timber, full_circle }
+import ./names { Name }
 
-pub data Entry { load: Text, tag: Text, timber: Timber }
+pub data Entry { load: Name, tag: Name, timber: Timber }
 
 pub data BadLine { line: Int, problem: Text }
-
-type Name = Text where not it.is_blank(), "can't be blank"
 
 data Row {
   load: Name,
@@ -47,7 +46,7 @@ fn read_rows(text: Str) -> List<Entry> {
     }
   }
 
-  var entries = List<Entry>(), line_of = Map<(Text, Text), Int>()
+  var entries = List<Entry>(), line_of = Map<(Name, Name), Int>()
   while reader.next() {
     if reader.row.all(cell => cell.is_blank()) { continue }
     line = reader.line

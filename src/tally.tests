@@ -1,5 +1,6 @@
 import unicode
 import ./harvests { Harvest, csv_of, entries_of }
+import ./samples { named }
 
 const header = "load,log,length_cm,butt_mm,top_mm,defects\n"
 
@@ -14,8 +15,13 @@ fn defects_in(cell: Str) -> List<Defect> {
 
 test "a tally is read as a spreadsheet or a person would write it" {
   text = "\u{feff}log, load,crew,length_cm,top_mm,butt_mm,defects\r\n7, T 1 ,Ann,410,260,300,\r\n,,,,,,\r\n"
-  expect parse(text)
-    == [Entry { load: "T 1", tag: "7", timber: Timber { length: 410, butt: 300, top: 260 } }]
+  expect parse(text) == [
+    Entry {
+      load: named("T 1"),
+      tag: named("7"),
+      timber: Timber { length: 410, butt: 300, top: 260 },
+    },
+  ]
   expect parse(header).is_empty()
 }
 

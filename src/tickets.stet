@@ -14,7 +14,7 @@ pub fn load_tickets(book: Handbook, entries: [Entry]) -> Text uses nothing {
   logs = measure(book, entries)
   var text = ""
   for load, own in by_load(logs) {
-    text.add("Load {printf.replace_control_chars(load)}\n{load_ticket(own)}\n")
+    text.add("Load {printf.replace_control_chars(load.text())}\n{load_ticket(own)}\n")
   }
 
   paid = add_up(logs).paid
@@ -29,7 +29,7 @@ fn load_ticket(logs: [Measured]) -> Text {
   for log in logs {
     scaled = log.scaled
     var row: List<Text> = [
-      log.entry.tag,
+      log.entry.tag.text(),
       "{log.entry.timber.length}",
       "{scaled.gross}",
       "{scaled.gross - scaled.sound}",

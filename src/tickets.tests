@@ -1,6 +1,7 @@
 // These tests read the printed tickets back, as a crew would.
 import ./harvests { Felled, Harvest, entries_of }
 import ./logs { Defect }
+import ./names { Name }
 import ./samples { book }
 
 // Leaves out blank lines, and the padding between columns.
@@ -60,7 +61,7 @@ test "a log's working ends with its own verdict and pay" (other: Handbook, log: 
 
 test "each log is printed once, under its own load, and the totals add up" (harvest: Harvest) {
   entries = entries_of(harvest)
-  var loads = List<Text>(), expected = List<Text>()
+  var loads = List<Name>(), expected = List<Text>()
   for entry in entries { _ = loads.push_unique(entry.load) }
   for load in loads {
     expected.push("Load {load}")
