@@ -131,6 +131,17 @@ test "names are the same just when they read the same" (on_load: Disguise, on_ta
   }
 }
 
+const noted_header = "load,log,length_cm,butt_mm,top_mm,defects,notes\n"
+const stray_quote = "a quote on this line takes in the rows below it"
+
+test "ditto marks can't hide a log" {
+  notes = "A,1,410,300,260,,wet\nA,2,410,300,260,,\"\nA,3,410,300,260,,\"\n"
+  expect problem_in("{noted_header}{notes}") == "3: {stray_quote}"
+
+  loads = "A,1,410,300,260,\n\",2,410,300,260,\n\",3,410,300,260,\n"
+  expect problem_in("{header}{loads}") == "3: {stray_quote}"
+}
+
 test "a damaged tally is read or refused, without a panic" (position: u8, new_char: Ascii?) {
   var bytes = concat([header, "A,1,410,300,260,core 0-99cm 80mm; wedge 5-90cm 350-20deg\n"])
   at = Int(position) % bytes.size
