@@ -142,6 +142,20 @@ test "ditto marks can't hide a log" {
   expect problem_in("{header}{loads}") == "3: {stray_quote}"
 }
 
+test "wherever two quotes are typed, a tally is refused or has every log" {
+  text = "{noted_header}A,1,410,300,260,,wet\nA,2,410,300,260,,\nA,3,410,300,260,,bent"
+  var rows = text.lines().map(line => line.split(',').map(cell => "{cell}"))
+  rows[each(0..4)][each(0..7)].insert(0, "\"")
+  rows[each(0..4)][each(0..7)].add("\"")
+  entries = parse(rows.map(row => row.join(",")).join(each("\n", "\r\n"))) catch _ { return }
+  expect entries.size == 3
+}
+
+test "a note may have commas and several lines" {
+  rows = "A,1,410,300,260,,\"wet, bent,\nburnt, old\n\nsee Ann\"\nA,2,410,300,260,,\n"
+  expect parse("{noted_header}{rows}").size == 2
+}
+
 test "a damaged tally is read or refused, without a panic" (position: u8, new_char: Ascii?) {
   var bytes = concat([header, "A,1,410,300,260,core 0-99cm 80mm; wedge 5-90cm 350-20deg\n"])
   at = Int(position) % bytes.size
