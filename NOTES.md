@@ -31,6 +31,8 @@
   `explain` rounds each section separately, so its rows can differ from the log's in the last place.
 - One bad row refuses the whole tally. That includes a tag that's repeated within a load, a defect
   that runs past the end of its log, and a core that's wider than both ends. Blank rows are skipped.
+- A quoted cell may have several lines. But if two lines of a row each have commas enough for a whole
+  row, it's refused, since stray quotes such as ditto marks would otherwise hide logs.
 - Names of loads and logs that read the same are the same, in the tally and on the command line.
   Invisible characters and the spaces around a name are dropped, any gap inside it is one space, and
   it doesn't matter how an accent was typed. Capitals and leading zeros count.

@@ -39,8 +39,10 @@ pub fn parse(text: Str) -> List<Entry> {
 
 fn read_rows(text: Str) -> List<Entry> {
   var reader = csv.named_reader(text, ',')
+  columns = csv.column_names<Row>()
+  check_is_one_row(reader.names, columns.size, reader.line)
   reader.rename_columns(name => name.trim())
-  for column in csv.column_names<Row>() {
+  for column in columns {
     if not reader.names.has(column) {
       fail BadLine { line: reader.line, problem: "there's no column named {column}" }
     }
@@ -50,6 +52,7 @@ fn read_rows(text: Str) -> List<Entry> {
   while reader.next() {
     if reader.row.all(cell => cell.is_blank()) { continue }
     line = reader.line
+    check_is_one_row(reader.row, reader.names.size, line)
     row = reader.decode<Row>(csv.RecordOptions { trim_cells: true })
     first_line = line_of.get_or_insert((row.load, row.log), line)
     if first_line != line {
@@ -63,6 +66,15 @@ fn read_rows(text: Str) -> List<Entry> {
   }
 
   entries
+}
+
+// Two stray quotes, such as ditto marks, make one cell of all that lies between them. That's valid
+// CSV, but unlike a note with several lines, it has more than one line that's as wide as a row.
+fn check_is_one_row(cells: [Text], row_width: Int, line: Int) {
+  if not cells.any(cell => cell.has('\n')) { return }
+  if cells.join(",").lines().count(written => written.split(',').count() >= row_width) > 1 {
+    fail BadLine { line, problem: "a quote on this line takes in the rows below it" }
+  }
 }
 
 fn Row.timber(self, line: Int) -> Timber {
