@@ -156,6 +156,12 @@ test "a note may have commas and several lines" {
   expect parse("{noted_header}{rows}").size == 2
 }
 
+test "a defect that follows a comma isn't lost in the next column" {
+  heading = "{header.trim()},{each("", "notes")}"
+  expect problem_in("{heading}\nA,1,410,300,260,core 0-100cm 50mm, wedge 0-400cm 0-300deg")
+    == "2: the defect `wedge 0-400cm 0-300deg` belongs in the defects column, with `;` between defects"
+}
+
 test "a damaged tally is read or refused, without a panic" (position: u8, new_char: Ascii?) {
   var bytes = concat([header, "A,1,410,300,260,core 0-99cm 80mm; wedge 5-90cm 350-20deg\n"])
   at = Int(position) % bytes.size
