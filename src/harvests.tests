@@ -53,7 +53,7 @@ pub fn entries_of(harvest: [Felled]) -> List<Entry> {
   entries
 }
 
-fn defect_text(defect: Defect) -> Text {
+pub fn defect_text(defect: Defect) -> Text {
   place = "{defect.from}-{defect.to}cm"
   match defect.shape {
     :core(diameter) => "core {place} {diameter}mm"

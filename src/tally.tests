@@ -1,5 +1,5 @@
 import unicode
-import ./harvests { Harvest, csv_of, entries_of }
+import ./harvests { Felled, Harvest, csv_of, defect_text, entries_of }
 import ./samples { named }
 
 const header = "load,log,length_cm,butt_mm,top_mm,defects\n"
@@ -160,6 +160,25 @@ test "a defect that follows a comma isn't lost in the next column" {
   heading = "{header.trim()},{each("", "notes")}"
   expect problem_in("{heading}\nA,1,410,300,260,core 0-100cm 50mm, wedge 0-400cm 0-300deg")
     == "2: the defect `wedge 0-400cm 0-300deg` belongs in the defects column, with `;` between defects"
+}
+
+test "whichever cell a defect is in, it's deducted or the tally is refused" (log: Felled) {
+  heading = ",load,log,length_cm,butt_mm,top_mm,defects,,notes,Defects"
+  row = "0,A,1,{log.length},{log.butt},{log.top},,,,"
+  before = each("", " ", "; ")
+  for defect in log.timber().defects {
+    for column in 0..10 {
+      var cells = row.split(',').map(cell => "{cell}")
+      cells[column] = "{before}{defect_text(defect)}"
+      entries = parse("{heading}\n{cells.join(",")}") catch _ { continue }
+      expect entries[0].timber.defects == [defect]
+    }
+  }
+}
+
+test "other columns are ignored, even if they're unnamed or speak of defects" {
+  note = each("core sample taken", "wedge", "core 2 of 3", "no wedge 0-10cm here")
+  expect parse(",{noted_header}0,A,1,410,300,260,,{note}") == parse("{header}A,1,410,300,260,")
 }
 
 test "a damaged tally is read or refused, without a panic" (position: u8, new_char: Ascii?) {
