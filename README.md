@@ -51,7 +51,8 @@ This is a CSV file with these columns, in any order. Others are ignored. Numbers
 
 A defect's place is counted from the butt. A core is a cylinder of the given diameter around the
 pith. A wedge reaches from pith to bark, and runs clockwise between two bearings, so `350-20deg` is
-30 degrees wide.
+30 degrees wide. Put `;` between defects. One that's found in another column, as it would be after a
+comma, refuses the tally.
 
 ## What's proved
 For every handbook and log:

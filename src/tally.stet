@@ -1,5 +1,6 @@
 // Reads a tally: a CSV file with a row for each log.
 import csv
+import unicode
 import ./logs { Angle, Bearing, Centimeters, Defect, Diameter, Length, Shape, Timber, full_circle }
 import ./names { Name }
 
@@ -21,9 +22,14 @@ Row is csv.Csv
 table DefectProblem | message: Str {
   unreadable        | "should look like `core 0-150cm 80mm` or `wedge 0-150cm 350-20deg`"
   backward          | "has to begin before it ends"
+  stray             | "belongs in the defects column, with `;` between defects"
   too_long          | "runs past the end of the log"
   bad_core          | "has to be at least 1 mm wide, and no wider than the log"
   bad_wedge         | "needs two different bearings from 0 to 360, or 0-360 for a full circle"
+}
+
+fn bad_defect(line: Int, written: Str, problem: DefectProblem) -> BadLine {
+  BadLine { line, problem: "the defect `{written.trim()}` {problem.message}" }
 }
 
 // One bad row refuses the whole tally, since a total that left it out would look complete.
@@ -53,6 +59,7 @@ fn read_rows(text: Str) -> List<Entry> {
     if reader.row.all(cell => cell.is_blank()) { continue }
     line = reader.line
     check_is_one_row(reader.row, reader.names.size, line)
+    check_no_stray_defect(reader)
     row = reader.decode<Row>(csv.RecordOptions { trim_cells: true })
     first_line = line_of.get_or_insert((row.load, row.log), line)
     if first_line != line {
@@ -77,6 +84,24 @@ fn check_is_one_row(cells: [Text], row_width: Int, line: Int) {
   }
 }
 
+// A defect that's written after a comma lands in the next column, where it wouldn't be deducted.
+fn check_no_stray_defect(reader: csv.Reader) {
+  for at, cell in reader.row {
+    if reader.names[at] == "defects" { continue }
+    for written in cell.split(';') {
+      if begins_like_defect(written) { fail bad_defect(reader.line, written, :stray) }
+    }
+  }
+}
+
+// Looks for a kind and the start of a place, as in `Core 0-`, so that a misspelled defect counts
+// too.
+fn begins_like_defect(text: Str) -> Bool {
+  (start, some(_)) = text.cut('-') else return false
+  [kind, from] = unicode.words(start) else return false
+  kind.lower_ascii() is "core" | "wedge" and from.to_u64() is not none
+}
+
 fn Row.timber(self, line: Int) -> Timber {
   claim if succeeds {
     result.length == @length_cm and result.butt == @butt_mm and result.top == @top_mm
@@ -94,9 +119,7 @@ fn Row.timber(self, line: Int) -> Timber {
   var timber = Timber { length: @length_cm, butt: @butt_mm, top: @top_mm }
   for written in @defects.split(';') {
     if written.is_blank() { continue }
-    defect = parse_defect(written, timber) catch e {
-      fail BadLine { line, problem: "the defect `{written.trim()}` {e.message}" }
-    }
+    defect = parse_defect(written, timber) catch e { fail bad_defect(line, written, e) }
 
     timber.defects.push(defect)
   }

@@ -176,6 +176,11 @@ test "whichever cell a defect is in, it's deducted or the tally is refused" (log
   }
 }
 
+test "a stray defect is noticed even if it's badly written" {
+  cell = each("Wedge 0-400cm 0-300deg", "core 0 - 100 cm", "\u{a0}core 0-100")
+  expect problem_in("{noted_header}A,1,410,300,260,,{cell}").ends_with(DefectProblem.stray.message)
+}
+
 test "other columns are ignored, even if they're unnamed or speak of defects" {
   note = each("core sample taken", "wedge", "core 2 of 3", "no wedge 0-10cm here")
   expect parse(",{noted_header}0,A,1,410,300,260,,{note}") == parse("{header}A,1,410,300,260,")
