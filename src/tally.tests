@@ -186,6 +186,11 @@ test "other columns are ignored, even if they're unnamed or speak of defects" {
   expect parse(",{noted_header}0,A,1,410,300,260,,{note}") == parse("{header}A,1,410,300,260,")
 }
 
+test "a blank row is skipped, whatever its number of cells" {
+  tally = "{header}A,1,410,300,260,\n"
+  expect parse(each("{tally}   \n", "{tally},,\n", ",,,,,\n{tally}")) == parse(tally)
+}
+
 test "a damaged tally is read or refused, without a panic" (position: u8, new_char: Ascii?) {
   var bytes = concat([header, "A,1,410,300,260,core 0-99cm 80mm; wedge 5-90cm 350-20deg\n"])
   at = Int(position) % bytes.size
