@@ -191,6 +191,30 @@ test "a blank row is skipped, whatever its number of cells" {
   expect parse(each("{tally}   \n", "{tally},,\n", ",,,,,\n{tally}")) == parse(tally)
 }
 
+table BlankCell | written: Str {
+  empty         | ""
+  spaces        | " \t\u{a0}"
+  quoted        | "\"\""
+  tall          | "\" \n\""
+}
+
+test "blank rows change nothing but the line numbers" (
+  harvest: Harvest,
+  blanks: List<(u8, List<BlankCell>)>,
+) {
+  entries = entries_of(harvest)
+  var rows = csv_of(entries).lines().map(line => "{line}")
+  for (place, cells) in blanks {
+    rows.insert(Int(place) % (rows.size + 1), cells.map(cell => cell.written).join(","))
+  }
+
+  ending = each("\n", "\r\n")
+  text = "{each("", "\u{feff}")}{rows.join(ending)}"
+  expect parse(text) == entries
+  expect problem_in("{text}{ending}A,1,0,300,260,")
+    == "{text.count("\n") + 2}: length_cm: must be 1 to 20000"
+}
+
 test "a damaged tally is read or refused, without a panic" (position: u8, new_char: Ascii?) {
   var bytes = concat([header, "A,1,410,300,260,core 0-99cm 80mm; wedge 5-90cm 350-20deg\n"])
   at = Int(position) % bytes.size
