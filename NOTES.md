@@ -30,7 +30,8 @@
 - Each log's volumes are rounded to 0.0001 m³ before they're added, so tickets add up as printed.
   `explain` rounds each section separately, so its rows can differ from the log's in the last place.
 - One bad row refuses the whole tally. That includes a tag that's repeated within a load, a defect
-  that runs past the end of its log, and a core that's wider than both ends. Blank rows are skipped.
+  that runs past the end of its log, and a core that's wider than both ends. Blank rows are skipped,
+  wherever they are and however many cells they have.
 - A quoted cell may have several lines. But if two lines of a row each have commas enough for a whole
   row, it's refused, since stray quotes such as ditto marks would otherwise hide logs.
 - Names of loads and logs that read the same are the same, in the tally and on the command line.

@@ -34,13 +34,33 @@ fn bad_defect(line: Int, written: Str, problem: DefectProblem) -> BadLine {
 
 // One bad row refuses the whole tally, since a total that left it out would look complete.
 pub fn parse(text: Str) -> List<Entry> {
-  read_rows(text) catch failure {
+  read_rows(clear_blank_rows(text)) catch failure {
     fail match failure {
       csv.ParseError(e) => BadLine { line: e.line, problem: "{e.kind.message()}" }
       csv.RecordError(e) => BadLine { line: e.line, problem: "{e.column}: {e.message}" }
       BadLine(e) => e
     }
   }
+}
+
+// A named reader skips only empty lines, so this turns each blank row into those. Every other row
+// keeps its line number.
+fn clear_blank_rows(text: Str) -> Text {
+  var reader = csv.reader(text, ','), blank_lines = Set<Int>()
+  while reader.next() {
+    if not reader.row.all(cell => cell.is_blank()) { continue }
+    line_breaks = reader.row.sum(cell => cell.count("\n"))
+    for line in reader.line..=reader.line + line_breaks { blank_lines.add(line) }
+  }
+
+  var cleared = "", line = 0
+  for written in text.split('\n') {
+    line += 1
+    if not blank_lines.has(line) { cleared.add(written) }
+    cleared.push('\n')
+  }
+
+  cleared
 }
 
 fn read_rows(text: Str) -> List<Entry> {
@@ -56,7 +76,6 @@ fn read_rows(text: Str) -> List<Entry> {
 
   var entries = List<Entry>(), line_of = Map<(Name, Name), Int>()
   while reader.next() {
-    if reader.row.all(cell => cell.is_blank()) { continue }
     line = reader.line
     check_is_one_row(reader.row, reader.names.size, line)
     check_no_stray_defect(reader)
