@@ -69,15 +69,14 @@ For every handbook and log:
   the loads' pay adds up to the whole tally's. Putting those figures on the ticket is only tested.
 - In a comparison, each log's book volume is the same whatever the old routine answers. The loads'
   log counts, book volumes and old volumes add up to the whole tally's, and so do the size classes'.
-  The three causes add up to the difference. For the whole tally, each is the sum of the logs' own.
+  Every figure for a load, a class or the whole tally, including each cause, is the sum of its own
+  logs'. The three causes add up to the difference.
 
 ## What's only tested
 - The rest of reading the files, including each defect's place and bearings. Generated tallies are
   written out and read back.
 - All printing and drawing. What `measure` and `explain` print is read back for generated logs.
 - That a log goes in the right load and size class, and a difference under the right cause.
-- That each load's or class's figures, including its causes, are the sums of its own logs'. This is
-  a `tested claim`, and the chart's finding rests on it.
 - The constant that turns exact units into cubic meters, and that sections are as few and as equal
   as they can be.
 - The old routine, in legacy/. It runs in a sandbox, and the number and range of its answers are

@@ -105,15 +105,62 @@ pub fn totals_by<K: Key + Copy>(compared: [Compared], key: fn(Entry) -> K) -> Ma
 
   // **In its own group.** Each log has a group, and a group totals just the logs that have its key.
   claim every log in compared { result.has(key(log.entry)) }
-  tested claim every name, group in result {
+  claim every name, group in result {
     is_total_of(group, compared.filter(log => key(log.entry) == name))
   }
 
   var groups = Map<K, Totals>()
-  for log in compared {
+  for at, log in compared {
+    invariant every name: K {
+      is_running_total(groups.get(name) else Totals {}, compared[..at], key, name)
+    }
+
     edit group = groups.get_or_insert(key(log.entry), Totals {})
     group = group.plus(log.totals)
   }
 
+  prove every name, group in groups {
+    is_total_of(group, compared.filter(log => key(log.entry) == name))
+  } by {
+    running_total_is_own(group, compared, key, name)
+  }
+
   groups
+}
+
+// Like `is_total_of` for the logs whose key is `name`, but with no filter, which suits a loop.
+spec fn is_running_total<K: Key + Copy>(
+  totals: Totals,
+  done: [Compared],
+  key: fn(Entry) -> K,
+  name: K,
+) -> Bool {
+  totals.logs == done.sum(log => if key(log.entry) == name { log.totals.logs } else { 0 })
+    and totals.by_book.units
+      == done.sum(log => if key(log.entry) == name { log.totals.by_book.units } else { 0 })
+    and totals.by_old.units
+      == done.sum(log => if key(log.entry) == name { log.totals.by_old.units } else { 0 })
+    and totals.rounding.units
+      == done.sum(log => if key(log.entry) == name { log.totals.rounding.units } else { 0 })
+    and totals.taper.units
+      == done.sum(log => if key(log.entry) == name { log.totals.taper.units } else { 0 })
+    and totals.defects.units
+      == done.sum(log => if key(log.entry) == name { log.totals.defects.units } else { 0 })
+}
+
+proof fn running_total_is_own<K: Key + Copy>(
+  totals: Totals,
+  compared: [Compared],
+  key: fn(Entry) -> K,
+  name: K,
+) {
+  require is_running_total(totals, compared, key, name)
+  claim is_total_of(totals, compared.filter(log => key(log.entry) == name))
+
+  filter_sum(compared, log => key(log.entry) == name, log => log.totals.logs)
+  filter_sum(compared, log => key(log.entry) == name, log => log.totals.by_book.units)
+  filter_sum(compared, log => key(log.entry) == name, log => log.totals.by_old.units)
+  filter_sum(compared, log => key(log.entry) == name, log => log.totals.rounding.units)
+  filter_sum(compared, log => key(log.entry) == name, log => log.totals.taper.units)
+  filter_sum(compared, log => key(log.entry) == name, log => log.totals.defects.units)
 }
