@@ -111,6 +111,7 @@ pub fn totals_by<K: Key + Copy>(compared: [Compared], key: fn(Entry) -> K) -> Ma
 
   var groups = Map<K, Totals>()
   for at, log in compared {
+    invariant every done in compared[..at] { groups.has(key(done.entry)) }
     invariant every name: K {
       is_running_total(groups.get(name) else Totals {}, compared[..at], key, name)
     }
