@@ -66,13 +66,6 @@ proof fn slice_area(defects: [Defect], position: Int, core: Int, degrees: Int, d
   }
 }
 
-proof fn splits_continue(defects: [Defect], from: Int, position: Int, degrees: Int) {
-  require from <= position and is_stretch(defects, from, position + 1)
-  claim split_degrees(defects, position, degrees) == split_degrees(defects, from, degrees)
-
-  if degrees > 0 { splits_continue(defects, from, position, degrees - 1) }
-}
-
 proof fn stretch_is_uniform(
   defects: [Defect],
   section: Section,
@@ -91,7 +84,6 @@ proof fn stretch_is_uniform(
 
   if to > from {
     stretch_is_uniform(defects, section, damage, from, to - 1)
-    splits_continue(defects, from, to - 1, 360)
     slice_area(defects, to - 1, damage.core, 360, section.butt)
     slice_area(defects, to - 1, damage.core, 360, section.top)  // Likewise at the other end.
   }
