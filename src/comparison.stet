@@ -111,6 +111,13 @@ pub fn totals_by<K: Key + Copy>(compared: [Compared], key: fn(Entry) -> K) -> Ma
 
   var groups = Map<K, Totals>()
   for at, log in compared {
+    // Each claim holds for the logs so far. The prover can find some of these, but only slowly.
+    invariant groups.values().sum(group => group.logs)
+      == compared[..at].sum(done => done.totals.logs)
+    invariant groups.values().sum(group => group.by_book)
+      == compared[..at].sum(done => done.totals.by_book)
+    invariant groups.values().sum(group => group.by_old)
+      == compared[..at].sum(done => done.totals.by_old)
     invariant every done in compared[..at] { groups.has(key(done.entry)) }
     invariant every name: K {
       is_running_total(groups.get(name) else Totals {}, compared[..at], key, name)
