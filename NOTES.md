@@ -1,6 +1,10 @@
 # Notes
 
 ## Open questions for the owner
+- **Should a defect cost less at the thin end of a section?** It's charged at the mean of the
+  section's two end areas, wherever it lies. That can decide a rejection: under the sample handbook,
+  `310,400,300,wedge 140-300cm 0-360deg` is 46.66% sound and is paid nothing, though by its true
+  taper it's 53% sound. The alternative is to follow the taper within a section.
 - **Is this the company's handbook?** None came with the spec. So the handbook is a file that the
   user supplies, with the trim, the section length, the rounding and the threshold. The method is
   fixed: an even taper from end to end, and Smalian's formula for each section.
@@ -8,6 +12,13 @@
   from the spec's description. Its trim (10 cm), its cull (under half sound) and its rounding (to
   whole centimeters, halves up) are guesses, and every comparison depends on them.
 - **Is trim allowed once for a log, or once for each section?** It's taken once, at the top end.
+- **Does a log that rounding saves from the old cull count as favored by rounding?** Its whole volume
+  does. One such log in the sample (T3 38) lifts the 20-25 cm class from +3.54% to +4.26%, nearly
+  into first place. The alternative is to count it under Defects.
+- **Are `T1` and `t1` one load, and `7` and `07` one tag?** They're taken as different, so a log
+  that's entered both ways is paid twice. The alternative is to refuse such a tally.
+- **Should a tally end with a count of its logs?** It has none, so a file that was cut short can be
+  paid as it stands, even if its last number lost a digit.
 
 ## Rules that must always hold
 1. Wood spoiled by two defects is deducted only once.

@@ -57,24 +57,28 @@ comma, refuses the tally.
 ## What's proved
 For every handbook and log:
 - Wood spoiled by two defects is deducted only once. A section's deduction is just the wood that at
-  least one defect reaches, and is never more than the section holds.
+  least one defect reaches, and is never more than the section holds. That wood is measured at
+  the mean of the section's end areas, so a defect at its thin end costs as much as at its thick end.
 - A log's sections lie end to end, follow its taper, and with the trim add up exactly to its
   measured length. The trim is less than one step over the handbook's.
 - A section's diameters are rounded once, in the handbook's way, even when they're halfway.
-- A log is rejected as too defective when its exact sound share is below the threshold, and only
-  then. An accepted log is paid its sound volume, to the nearest 0.0001 m³.
-- Once a row has been split into cells, its log has as many defects as were written, and each fits in
-  the log. A core's width is accepted just when it's from 1 mm to that of the log's wider end.
+- A log is rejected as too defective when its sound share, measured that way and not rounded, is
+  below the threshold, and only then. An accepted log is paid its sound volume, to the nearest
+  0.0001 m³.
+- Once a row has been split into cells, its log has as many defects as its `defects` cell lists, and
+  none runs past its end. A core's width is accepted just when it's from 1 mm to that of the log's
+  wider end.
 - In `measure`, each log is in its own load, once. Each total is the sum of its logs' volumes, and
   the loads' pay adds up to the whole tally's. Putting those figures on the ticket is only tested.
 - In a comparison, each log's book volume is the same whatever the old routine answers. The loads'
   log counts, book volumes and old volumes add up to the whole tally's, and so do the size classes'.
   Every figure for a load, a class or the whole tally, including each cause, is the sum of its own
-  logs'. The three causes add up to the difference.
+  logs'. The three causes add up to the difference, since Defects is what the other two leave.
 
 ## What's only tested
-- The rest of reading the files, including each defect's place and bearings. Generated tallies are
-  written out and read back.
+- The rest of reading the files: that every row becomes a log, that a repeated log is noticed, and
+  each defect's place and bearings. Generated tallies are written out and read back, and so are ones
+  with blank rows, stray quotes, misplaced defects and invisible characters in their names.
 - All printing and drawing. What `measure` and `explain` print is read back for generated logs.
 - That a log goes in the right load and size class, and a difference under the right cause.
 - The constant that turns exact units into cubic meters, and that sections are as few and as equal
