@@ -57,14 +57,13 @@ comma, refuses the tally.
 ## What's proved
 For every handbook and log:
 - Wood spoiled by two defects is deducted only once. A section's deduction is just the wood that at
-  least one defect reaches, and is never more than the section holds. That wood is measured at
-  the mean of the section's end areas, so a defect at its thin end costs as much as at its thick end.
+  least one defect reaches, and is never more than the section holds. That wood is measured at the
+  mean of the section's end areas, so a defect costs the same at its thin end as at its thick end.
 - A log's sections lie end to end, follow its taper, and with the trim add up exactly to its
   measured length. The trim is less than one step over the handbook's.
 - A section's diameters are rounded once, in the handbook's way, even when they're halfway.
-- A log is rejected as too defective when its sound share, measured that way and not rounded, is
-  below the threshold, and only then. An accepted log is paid its sound volume, to the nearest
-  0.0001 m³.
+- A log is rejected as too defective when the unrounded sound share of its sections is below the
+  threshold, and only then. An accepted log is paid its sound volume, to the nearest 0.0001 m³.
 - Once a row has been split into cells, its log has as many defects as its `defects` cell lists, and
   none runs past its end. A core's width is accepted just when it's from 1 mm to that of the log's
   wider end.
