@@ -7,6 +7,10 @@ fn with_tool(scene: fn()) {
   scenarios.run(main, autostart: false, files: files.map(x => (x.0, x.1.bytes)), scene)
 }
 
+fn write_tally(rows: Str) {
+  write_file("tally.csv", "load,log,length_cm,butt_mm,top_mm,defects\n{rows}\n")
+}
+
 fn refusal(message: Str) -> CommandResult {
   CommandResult { exit_code: 1, stderr: "logvol: {message}\n" }
 }
@@ -58,6 +62,106 @@ test "explain finds a log by names that were copied with their spaces" with scen
   with_tool(() => {
     expect run_command("explain book.json tally.csv ' North' '2\u{a0}'")
       == run_command("explain book.json tally.csv North 2")
+  })
+}
+
+test "a split costs the wood where it lies, so the true sound share decides" with scenarios {
+  rows = """
+    A,1,310,400,300,wedge 140-300cm 0-360deg
+    A,2,310,400,300,wedge 0-145cm 0-360deg
+    A,3,310,400,300,wedge 75-225cm 0-360deg
+    A,4,310,400,300,wedge 74-224cm 0-360deg
+    A,5,310,400,300,wedge 0-310cm 350-80deg
+    A,6,310,300,400,wedge 0-160cm 0-360deg
+    """
+  expected = """
+    Load A
+    Log    Length cm  Gross m³  Defects m³   Sound  Paid m³
+    1            310    0.2974      0.1388  53.33%   0.1586
+    2            310    0.2974      0.1636  44.98%   0.0000  too defective
+    3            310    0.2974      0.1487  50.00%   0.1487
+    4            310    0.2974      0.1490  49.91%   0.0000  too defective
+    5            310    0.2974      0.0744  75.00%   0.2230
+    6            310    0.2908      0.1355  53.40%   0.1553
+    Total               1.7778      0.8100           0.6856
+
+    To pay: 0.6856 m³, from 6 logs
+
+    """
+  with_tool(() => {
+    write_tally(rows)
+    expect run_command("measure book.json tally.csv") == CommandResult { stdout: expected }
+  })
+}
+
+test "a core costs its own area, cut off at the bark where it lies" with scenarios {
+  rows = """
+    A,1,310,400,300,core 0-100cm 120mm
+    A,2,310,400,300,core 200-300cm 120mm
+    A,3,310,400,300,core 0-60cm 350mm
+    A,4,310,400,300,core 120-240cm 350mm
+    A,5,310,400,300,core 240-300cm 350mm
+    A,6,310,400,300,wedge 240-300cm 0-360deg
+    """
+  expected = """
+    Load A
+    Log    Length cm  Gross m³  Defects m³   Sound  Paid m³
+    1            310    0.2974      0.0113  96.19%   0.2861
+    2            310    0.2974      0.0113  96.19%   0.2861
+    3            310    0.2974      0.0578  80.58%   0.2396
+    4            310    0.2974      0.1107  62.78%   0.1867
+    5            310    0.2974      0.0468  84.28%   0.2506
+    6            310    0.2974      0.0468  84.28%   0.2506
+    Total               1.7844      0.2847           1.4997
+
+    To pay: 1.4997 m³, from 6 logs
+
+    """
+  with_tool(() => {
+    write_tally(rows)
+    expect run_command("measure book.json tally.csv") == CommandResult { stdout: expected }
+  })
+}
+
+test "explain follows the taper in sections of different lengths" with scenarios {
+  rows = "T1,9,725,452,318,core 0-290cm 150mm; wedge 0-120cm 330-60deg; wedge 80-330cm 20-110deg; wedge 650-725cm 180-270deg"
+  expected = """
+    Part       Place cm  Diameter mm  Gross m³  Defects m³   Sound
+    Section 1     0-240      452-408    0.3494      0.1264  63.82%
+    Section 2   240-480      408-364    0.2818      0.0350  87.60%
+    Section 3   480-710      364-320    0.2122      0.0126  94.09%
+    Trim        710-725
+    Log           0-725      452-318    0.8434      0.1739  79.38%
+
+    The handbook asks for 50.00% sound wood. This log is accepted.
+    To pay: 0.6695 m³
+
+    """
+  with_tool(() => {
+    write_tally(rows)
+    expect run_command("explain book.json tally.csv T1 9") == CommandResult { stdout: expected }
+  })
+}
+
+test "defects follow the taper of the largest log, in the longest sections" with scenarios {
+  rows = "A,1,20000,20000,9000,wedge 0-3000cm 0-200deg; core 2000-15000cm 13000mm; wedge 19000-20000cm 10-20deg"
+  expected = """
+    Load A
+    Log    Length cm    Gross m³  Defects m³   Sound     Paid m³
+    1          20000  35401.3853  21234.2955  40.01%  14167.0898
+    Total             35401.3853  21234.2955          14167.0898
+
+    To pay: 14167.0898 m³, from 1 log
+
+    """
+  with_tool(() => {
+    write_file(
+      "long.json",
+      `{"trim_cm": 1, "length_step_cm": 1, "max_section_cm": 10000,`
+        + `"diameter_step_mm": 1, "diameter_rounding": "half_even", "min_sound_percent": 30}`,
+    )
+    write_tally(rows)
+    expect run_command("measure long.json tally.csv") == CommandResult { stdout: expected }
   })
 }
 
