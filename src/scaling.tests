@@ -1,6 +1,8 @@
 import math { pi }
-import ./logs { Defect, Shape }
+import ./handbook { Threshold }
+import ./logs { Angle, Centimeters, Defect, Diameter, Length, Shape }
 import ./samples { book }
+import ./sections { Section }
 
 fn scale_with(take defects: List<Defect>) -> Scale {
   scale(book, Timber { length: 410, butt: 300, top: 300, defects })
@@ -44,22 +46,24 @@ test "the largest log fits, even when its diameters are rounded up" {
   expect scale(coarse, Timber { length: 20_000, butt: 20_000, top: 20_000 }).paid == 111_695.4871
 }
 
+fn circle(diameter_mm: Int) -> F64 { pi * (F64(diameter_mm) / 2000.0).powi(2) }
+
 // A plain model in floats and meters, which looks at each degree of each centimeter.
-fn sound_area(timber: Timber, position: Int, diameter_mm: Int) -> F64 {
+fn sound_area(timber: Timber, section: Section, position: Int) -> F64 {
+  along = (F64(position - section.from) + 0.5) / F64(section.length())
+  whole = circle(section.butt) + (circle(section.top) - circle(section.butt)) * along
   var area = 0.0
   for degree in 0..360 {
-    var rotten_mm = 0
+    var rotten = 0.0
     for defect in timber.defects {
       if not (defect.from <= position < defect.to) { continue }
       match defect.shape {
-        :core(diameter) => rotten_mm = max(rotten_mm, min(diameter, diameter_mm))
-        :wedge(start, width) => if (degree - start).floor_mod(360) < width {
-          rotten_mm = diameter_mm
-        }
+        :core(diameter) => rotten = max(rotten, min(circle(diameter), whole))
+        :wedge(start, width) => if (degree - start).floor_mod(360) < width { rotten = whole }
       }
     }
 
-    area += pi * ((F64(diameter_mm) / 2000.0).powi(2) - (F64(rotten_mm) / 2000.0).powi(2)) / 360.0
+    area += (whole - rotten) / 360.0
   }
 
   area
@@ -80,11 +84,91 @@ test "sound volume matches a plain model" (
   var expected = 0.0
   for section in divide(rules, timber).sections {
     for position in section.from..section.to {
-      ends = sound_area(timber, position, section.butt) + sound_area(timber, position, section.top)
-      expected += 0.01 * ends / 2.0
+      expected += 0.01 * sound_area(timber, section, position)
     }
   }
 
   // Half of the last place is lost in rounding.
   expect (F64(scale(rules, timber).sound) - expected).abs() < 0.000_050_01
+}
+
+// A log of any size, with one core and one wedge. Their sizes wrap around, so that they fit it.
+data Flawed {
+  length: Length,
+  butt: Diameter,
+  top: Diameter,
+  core_ends: (Centimeters, Centimeters),
+  core_mm: Diameter,
+  wedge_ends: (Centimeters, Centimeters),
+  wedge_degrees: Angle,
+}
+
+fn Flawed.core_diameter(self) -> Diameter { @core_mm % max(@butt, @top) + 1 }
+
+fn Flawed.defect(self, ends: (Centimeters, Centimeters), shape: Shape) -> Defect {
+  (first, second) = (ends.0 % @length, ends.1 % @length)
+  Defect { from: min(first, second), to: max(first, second) + 1, shape }
+}
+
+fn Flawed.core(self) -> Defect { @defect(@core_ends, :core(@core_diameter())) }
+
+fn Flawed.wedge(self) -> Defect { @defect(@wedge_ends, :wedge(0, @wedge_degrees)) }
+
+fn Flawed.timber(self) -> Timber {
+  Timber { length: @length, butt: @butt, top: @top, defects: [@core(), @wedge()] }
+}
+
+// An exact model, which adds up each centimeter's sound and whole areas as fractions.
+fn Flawed.exact_share(self, rules: Handbook) -> Percent? {
+  core = @core()
+  wedge = @wedge()
+  var by_denominator = Map<Int, (i128, i128)>()
+  for section in divide(rules, @timber()).sections {
+    halves = 2 * section.length()
+    growth = section.top.pow(2) - section.butt.pow(2)
+    edit sums = by_denominator.get_or_insert(halves, (0, 0))
+    for position in section.from..section.to {
+      area = section.butt.pow(2) * halves + growth * (2 * (position - section.from) + 1)
+      rotten = if core.from <= position < core.to { @core_diameter().pow(2) * halves } else { 0 }
+      split = if wedge.from <= position < wedge.to { @wedge_degrees } else { 0 }
+      sums.0 += (360 - split) * max(area - rotten, 0)
+      sums.1 += 360 * area
+    }
+  }
+
+  var sound: i128 = 0, whole: i128 = 0, denominator = 1
+  for halves, sums in by_denominator {
+    sound = sound * halves + sums.0 * denominator
+    whole = whole * halves + sums.1 * denominator
+    denominator *= halves
+  }
+
+  if whole == 0 { none } else { Percent.units(Int(sound * 10_000 / whole)) }
+}
+
+test "the exact sound share decides, for any log and handbook" (other: Handbook, log: Flawed) {
+  for rules in [book, other, Handbook { ..book, max_section_cm: max(other.max_section_cm, 10) }] {
+    share = log.exact_share(rules)
+    expect scale(rules, log.timber()).sound_percent == share
+
+    met = share else continue
+    expect scale(Handbook { ..rules, min_sound_percent: met }, log.timber()).verdict == :accepted
+    missed = Threshold.of(met + 0.01) else continue
+    expect scale(Handbook { ..rules, min_sound_percent: missed }, log.timber()).verdict
+      == :too_defective
+  }
+}
+
+test "a log is paid if only its thin half is split, and rejected if its thick half is" (
+  thin: Stout,
+  taper: Stout,
+) {
+  for (butt, top) in [(thin + taper, thin), (thin, thin + taper)] {
+    for from in [0, 150] {
+      split = Defect { from, to: from + 150, shape: :wedge(0, 360) }
+      is_thin_half = (from == 0) == (butt < top)
+      expect scale(book, Timber { length: 310, butt, top, defects: [split] }).verdict
+        == if is_thin_half { Verdict.accepted } else { Verdict.too_defective }
+    }
+  }
 }
