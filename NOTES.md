@@ -1,10 +1,6 @@
 # Notes
 
 ## Open questions for the owner
-- **Should a defect cost less at the thin end of a section?** It's charged at the mean of the
-  section's two end areas, wherever it lies. That can decide a rejection: under the sample handbook,
-  `310,400,300,wedge 140-300cm 0-360deg` is 46.66% sound and is paid nothing, though by its true
-  taper it's 53% sound. The alternative is to follow the taper within a section.
 - **Is this the company's handbook?** None came with the spec. So the handbook is a file that the
   user supplies, with the trim, the section length, the rounding and the threshold. The method is
   fixed: an even taper from end to end, and Smalian's formula for each section.
@@ -34,8 +30,11 @@
   longer ones at the butt.
 - A log with no room for the trim and one step is "too short", and is paid nothing. One whose
   diameters round to zero is accepted, with no volume.
-- A defect in the trim costs nothing. A core is cut off at the bark, at each end of a section.
-- Within one section, a defect costs the same wherever it lies along it.
+- A defect in the trim costs nothing.
+- A section's cross-sectional area changes evenly from one rounded end to the other, and each
+  centimeter has the area at its middle. In each centimeter, split degrees lose all their wood. In
+  the others, the widest core takes its own area, cut off at that centimeter's bark. None of this is
+  rounded.
 - The threshold applies to the whole log without its trim, and not to each section. A sound share
   is shown rounded down, so a rejected log never looks as if it met the threshold.
 - Each log's volumes are rounded to 0.0001 m³ before they're added, so tickets add up as printed.

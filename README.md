@@ -57,8 +57,9 @@ comma, refuses the tally.
 ## What's proved
 For every handbook and log:
 - Wood spoiled by two defects is deducted only once. A section's deduction is just the wood that at
-  least one defect reaches, and is never more than the section holds. That wood is measured at the
-  mean of the section's end areas, so a defect costs the same at its thin end as at its thick end.
+  least one defect reaches, and is never more than the section holds. That wood follows the
+  taper: each centimeter has the area at its middle, a core stops at that centimeter's bark, and the
+  centimeters add up to the section's gross volume.
 - A log's sections lie end to end, follow its taper, and with the trim add up exactly to its
   measured length. The trim is less than one step over the handbook's.
 - A section's diameters are rounded once, in the handbook's way, even when they're halfway.

@@ -30,8 +30,63 @@ spec fn split_degrees(defects: [Defect], position: Int, degrees: Int) -> Int {
   split_degrees(defects, position, degrees - 1) + Int(has_split(defects, position, degrees - 1))
 }
 
-spec fn damaged_area(core: Int, split: Int, degrees: Int, diameter: Int) -> Int {
-  split * diameter * diameter + (degrees - split) * min(core, diameter) * min(core, diameter)
+spec fn cores_before(section: Section, core: Int, end: Int) -> Int {
+  if end <= section.from { return 0 }
+  cores_before(section, core, end - 1) + sector_within(section, end - 1, core)
+}
+
+spec fn damaged_parts(section: Section, damage: Damage, from: Int, to: Int) -> Int {
+  damage.split * (sectors_before(section, to) - sectors_before(section, from))
+    + (360 - damage.split) * (
+      cores_before(section, damage.core, to) - cores_before(section, damage.core, from)
+    )
+}
+
+proof fn sectors_add_up(section: Section, end: Int) {
+  require section.from <= end
+  claim sectors_before(section, end)
+    == (end - section.from) * (
+      section.butt * section.butt * (2 * section.to - section.from - end)
+        + section.top * section.top * (end - section.from)
+    )
+
+  if end > section.from { sectors_add_up(section, end - 1) }
+}
+
+proof fn sector_is_between(section: Section, first: Int, position: Int, last: Int) {
+  require first <= position <= last
+  claim min(sector(section, first), sector(section, last))
+    <= sector(section, position)
+    <= max(sector(section, first), sector(section, last))
+}
+
+proof fn sector_fits(section: Section, position: Int) {
+  require section.from <= position < section.to
+  claim 0 <= sector(section, position) <= round_sector(section, max(section.butt, section.top))
+}
+
+proof fn round_sector_grows(section: Section, inner: Int, outer: Int) {
+  require 0 <= inner <= outer
+  claim 0 <= round_sector(section, inner) <= round_sector(section, outer)
+}
+
+proof fn core_is_uniform(section: Section, core: Int, from: Int, to: Int) {
+  require section.from <= from < to
+
+  spec uncut = round_sector(section, core)
+  spec parts = cores_before(section, core, to) - cores_before(section, core, from)
+  claim if uncut <= min(sector(section, from), sector(section, to - 1)) {
+    parts == (to - from) * uncut
+  }
+
+  claim if uncut >= max(sector(section, from), sector(section, to - 1)) {
+    parts == sectors_before(section, to) - sectors_before(section, from)
+  }
+
+  if to - 1 > from {
+    core_is_uniform(section, core, from, to - 1)
+    sector_is_between(section, from, to - 2, to - 1)
+  }
 }
 
 proof fn marks_are_counted(defects: [Defect], position: Int, marks: [Bool], degrees: Int) {
@@ -42,28 +97,60 @@ proof fn marks_are_counted(defects: [Defect], position: Int, marks: [Bool], degr
   if degrees > 0 { marks_are_counted(defects, position, marks, degrees - 1) }
 }
 
-proof fn sector_area(defects: [Defect], position: Int, core: Int, bearing: Int, diameter: Int) {
-  require diameter >= 0 and is_widest_core(defects, position, core)
-  claim spoiled_in_sector(defects, position, bearing, diameter)
+proof fn sector_area(
+  defects: [Defect],
+  section: Section,
+  position: Int,
+  core: Int,
+  bearing: Int,
+  diameter: Int,
+) {
+  require section.from <= position < section.to
+  require diameter >= 0 and core >= 0 and is_widest_core(defects, position, core)
+  claim spoiled_in_sector(defects, section, position, bearing, diameter)
     == if has_split(defects, position, bearing) or diameter <= core {
-      diameter * diameter
+      sector_within(section, position, diameter)
     } else {
-      core * core
+      sector_within(section, position, core)
     }
 
-  if diameter > 0 { sector_area(defects, position, core, bearing, diameter - 1) }
+  sector_fits(section, position)
+  if diameter > 0 {
+    sector_area(defects, section, position, core, bearing, diameter - 1)
+  }
 }
 
-proof fn slice_area(defects: [Defect], position: Int, core: Int, degrees: Int, diameter: Int) {
-  require diameter >= 0 and degrees >= 0 and is_widest_core(defects, position, core)
+proof fn slice_area(defects: [Defect], section: Section, position: Int, core: Int, degrees: Int) {
+  require section.from <= position < section.to
+  require degrees >= 0 and core >= 0 and is_widest_core(defects, position, core)
+
+  spec widest = max(section.butt, section.top)
+  spec split = split_degrees(defects, position, degrees)
   claim range_list(0, degrees)
-      .sum(bearing => spoiled_in_sector(defects, position, bearing, diameter))
-    == damaged_area(core, split_degrees(defects, position, degrees), degrees, diameter)
+      .sum(bearing => spoiled_in_sector(defects, section, position, bearing, widest))
+    == split * sector(section, position)
+      + (degrees - split) * sector_within(section, position, core)
 
   if degrees > 0 {
-    slice_area(defects, position, core, degrees - 1, diameter)
-    sector_area(defects, position, core, degrees - 1, diameter)
+    slice_area(defects, section, position, core, degrees - 1)
+    sector_area(defects, section, position, core, degrees - 1, widest)
+    sector_fits(section, position)
+    if widest <= core { round_sector_grows(section, widest, core) }
   }
+}
+
+proof fn splits_continue(defects: [Defect], from: Int, to: Int, degrees: Int) {
+  require from < to and is_stretch(defects, from, to)
+  claim split_degrees(defects, to - 1, degrees) == split_degrees(defects, from, degrees)
+
+  if degrees > 0 { splits_continue(defects, from, to, degrees - 1) }
+}
+
+proof fn one_more_slice(section: Section, damage: Damage, from: Int, to: Int) {
+  require section.from < to
+  claim damaged_parts(section, damage, from, to) - damaged_parts(section, damage, from, to - 1)
+    == damage.split * sector(section, to - 1)
+      + (360 - damage.split) * sector_within(section, to - 1, damage.core)
 }
 
 proof fn stretch_is_uniform(
@@ -73,19 +160,18 @@ proof fn stretch_is_uniform(
   from: Int,
   to: Int,
 ) {
-  require section.from <= from <= to and is_stretch(defects, from, to)
+  require section.from <= from <= to <= section.to and is_stretch(defects, from, to)
   require is_widest_core(defects, from, damage.core)
   require damage.split == split_degrees(defects, from, 360)
   claim spoiled_before(defects, section, to) - spoiled_before(defects, section, from)
-    == (to - from) * (
-      damaged_area(damage.core, damage.split, 360, section.butt)
-        + damaged_area(damage.core, damage.split, 360, section.top)
-    )
+    == damaged_parts(section, damage, from, to)
 
   if to > from {
     stretch_is_uniform(defects, section, damage, from, to - 1)
-    slice_area(defects, to - 1, damage.core, 360, section.butt)
-    slice_area(defects, to - 1, damage.core, 360, section.top)  // Likewise at the other end.
+    prove is_widest_core(defects, to - 1, damage.core)
+    splits_continue(defects, from, to, 360)
+    slice_area(defects, section, to - 1, damage.core, 360)
+    one_more_slice(section, damage, from, to)
   }
 }
 
@@ -93,45 +179,57 @@ spec fn is_clear(defects: [Defect], from: Int, to: Int) -> Bool {
   every defect in defects { defect.to <= from or defect.from >= to }
 }
 
-proof fn sector_is_bounded(defects: [Defect], position: Int, bearing: Int, diameter: Int) {
-  require diameter >= 0
+proof fn sector_is_bounded(
+  defects: [Defect],
+  section: Section,
+  position: Int,
+  bearing: Int,
+  diameter: Int,
+) {
+  require section.from <= position < section.to and diameter >= 0
   claim 0
-    <= spoiled_in_sector(defects, position, bearing, diameter)
-    <= if is_clear(defects, position, position + 1) { 0 } else { diameter * diameter }
+    <= spoiled_in_sector(defects, section, position, bearing, diameter)
+    <= if is_clear(defects, position, position + 1) {
+      0
+    } else {
+      sector_within(section, position, diameter)
+    }
 
-  if diameter > 0 { sector_is_bounded(defects, position, bearing, diameter - 1) }
+  sector_fits(section, position)
+  if diameter > 0 {
+    sector_is_bounded(defects, section, position, bearing, diameter - 1)
+    round_sector_grows(section, diameter - 1, diameter)
+  }
 }
 
-proof fn slice_is_bounded(defects: [Defect], position: Int, diameter: Int) {
-  require diameter >= 0
+proof fn slice_is_bounded(defects: [Defect], section: Section, position: Int) {
+  require section.from <= position < section.to
 
-  spec most = if is_clear(defects, position, position + 1) { 0 } else { diameter * diameter }
-  claim 0 <= spoiled_in_slice(defects, position, diameter) <= 360 * most
+  spec widest = max(section.butt, section.top)
+  spec most = if is_clear(defects, position, position + 1) { 0 } else { sector(section, position) }
+  claim 0 <= spoiled_in_slice(defects, section, position) <= 360 * most
 
   prove every bearing in range_list(0, 360) {
-    0 <= spoiled_in_sector(defects, position, bearing, diameter) <= most
+    0 <= spoiled_in_sector(defects, section, position, bearing, widest) <= most
   } by {
-    sector_is_bounded(defects, position, bearing, diameter)
+    sector_is_bounded(defects, section, position, bearing, widest)
   }
 
   sum_bounds(
     range_list(0, 360),
-    bearing => spoiled_in_sector(defects, position, bearing, diameter),
+    bearing => spoiled_in_sector(defects, section, position, bearing, widest),
     0,
     most,
   )
 }
 
 proof fn loss_is_bounded(defects: [Defect], section: Section, end: Int) {
-  require section.from <= end
-  claim 0
-    <= spoiled_before(defects, section, end)
-    <= (end - section.from) * 360 * (section.butt * section.butt + section.top * section.top)
+  require section.from <= end <= section.to
+  claim 0 <= spoiled_before(defects, section, end) <= 360 * sectors_before(section, end)
   claim if is_clear(defects, section.from, end) { spoiled_before(defects, section, end) == 0 }
 
   if end > section.from {
     loss_is_bounded(defects, section, end - 1)
-    slice_is_bounded(defects, end - 1, section.butt)
-    slice_is_bounded(defects, end - 1, section.top)  // Likewise at the other end.
+    slice_is_bounded(defects, section, end - 1)
   }
 }

@@ -11,7 +11,8 @@ fn wedge(from: Centimeters, to: Centimeters, start: Bearing, width: Angle) -> De
 }
 
 fn spoils_share(defects: [Defect], numerator: Int, denominator: Int) -> Bool {
-  spoiled_wood(defects, cylinder) * denominator == gross_wood(cylinder) * numerator
+  spoiled_parts(defects, cylinder) * denominator
+    == gross_wood(cylinder) * cylinder.length() * numerator
 }
 
 test "a defect is deducted only where it lies" {
@@ -34,14 +35,18 @@ test "wedges that only touch are both deducted" {
 
 test "a core stops at the bark" {
   tapered = Section { from: 0, to: 10, butt: 200, top: 100 }
-  expect spoiled_wood([core(0, 10, 150)], tapered) == 10 * 360 * (150 * 150 + 100 * 100)
+
+  // The slices' squared diameters run from 38,500 to 11,500, and the last four are under the
+  // core's.
+  squares = 6 * 150 * 150 + 20_500 + 17_500 + 14_500 + 11_500
+  expect spoiled_parts([core(0, 10, 150)], tapered) == 2 * 360 * squares * tapered.length()
 }
 
 test "the order of defects doesn't matter, and nor does recording them twice" (
   defects: List<Defect>,
   section: Section,
 ) {
-  expect spoiled_wood(defects.reversed() + defects, section) == spoiled_wood(defects, section)
+  expect spoiled_parts(defects.reversed() + defects, section) == spoiled_parts(defects, section)
 }
 
 test "one more defect costs no more than it would alone, and gives nothing back" (
@@ -49,6 +54,6 @@ test "one more defect costs no more than it would alone, and gives nothing back"
   extra: Defect,
   section: Section,
 ) {
-  cost = spoiled_wood(defects + [extra], section) - spoiled_wood(defects, section)
-  expect 0 <= cost <= spoiled_wood([extra], section)
+  cost = spoiled_parts(defects + [extra], section) - spoiled_parts(defects, section)
+  expect 0 <= cost <= spoiled_parts([extra], section)
 }

@@ -1,8 +1,8 @@
 // Scales one log by the book: its volumes, and whether it's paid for.
-import ./deductions { all_cells, gross_wood, spoiled_cells, spoiled_wood }
+import ./deductions { all_cells, gross_wood, spoiled_cells, spoiled_parts }
 import ./handbook { Handbook, Percent }
 import ./logs { Timber, Volume }
-import ./sections { divide }
+import ./sections { Section, divide }
 
 pub table Verdict | label: Str {
   accepted        | "accepted"
@@ -24,20 +24,22 @@ const pi_numerator = 314_159_265_359
 const pi_denominator = 100_000_000_000
 const wood_divisor = 4 * 2 * 360 * 10_000 * pi_denominator
 
-pub fn to_volume(wood: Int) -> Volume {
-  require wood >= 0
-  claim is_nearest_volume(result, wood)
+pub fn to_volume(parts: i128, parts_per_unit: Int) -> Volume {
+  require parts >= 0 and parts_per_unit >= 1
+  claim is_nearest_volume(result, parts, parts_per_unit)
 
-  Volume.units(wood.mul_div(pi_numerator, wood_divisor, :half_up) else never)
+  units = parts.mul_div(pi_numerator, i128(wood_divisor) * parts_per_unit, :half_up) else never
+  Volume.units(Int(units))
 }
 
-spec fn is_nearest_volume(volume: Volume, wood: Int) -> Bool {
-  -wood_divisor < 2 * (volume.units * wood_divisor - wood * pi_numerator) <= wood_divisor
+spec fn is_nearest_volume(volume: Volume, parts: Int, parts_per_unit: Int) -> Bool {
+  divisor = wood_divisor * parts_per_unit
+  -divisor < 2 * (volume.units * divisor - parts * pi_numerator) <= divisor
 }
 
 // Rounding down to the places that a threshold has means that the percentage is below a threshold
 // just when the exact share is. So the figure that a crew reads is the one that decides.
-pub fn percent_sound(sound: Int, gross: Int) -> Percent? {
+pub fn percent_sound(sound: i128, gross: i128) -> Percent? {
   require 0 <= sound <= gross
   claim (result is none) == (gross == 0)
   claim if result is some(percent) {
@@ -45,20 +47,48 @@ pub fn percent_sound(sound: Int, gross: Int) -> Percent? {
   }
 
   if gross == 0 { return none }
-  Percent.units(10_000.mul_div(sound, gross, :floor) else never)
+  Percent.units(Int(i128(10_000).mul_div(sound, gross, :floor) else never))
+}
+
+// Each section counts wood in parts of its own size, and these are fine enough to add them exactly.
+// The result fits easily, since a log's sections have at most two different lengths.
+fn common_parts_per_unit(sections: [Section]) -> Int {
+  claim result >= 1
+  claim every section in sections { result % (section.to - section.from) == 0 }
+
+  var common = 1
+  for section in sections {
+    if common % section.length() != 0 { common *= section.length() }
+  }
+
+  common
+}
+
+spec fn lost_parts(timber: Timber, section: Section, parts_per_unit: Int) -> Int {
+  spoiled_cells(timber.defects, section) * (parts_per_unit / (section.to - section.from))
+}
+
+proof fn loss_fits(lost: Int, wood: Int, length: Int, parts_per_unit: Int) {
+  require length >= 1 and parts_per_unit >= 1 and parts_per_unit % length == 0
+  require 0 <= lost <= wood * length
+  claim 0 <= lost * (parts_per_unit / length) <= wood * parts_per_unit
+
+  mul_monotonic(lost, wood * length, parts_per_unit / length)
 }
 
 pub fn scale(book: Handbook, timber: Timber) -> Scale {
-  spec parts = divide(book, timber).sections
-  spec whole = parts.sum(section => all_cells(section))
-  spec usable = whole - parts.sum(section => spoiled_cells(timber.defects, section))
+  spec divided = divide(book, timber).sections
+  spec unit = common_parts_per_unit(divided)
+  spec whole = divided.sum(section => all_cells(section))
+  spec whole_parts = whole * unit
+  spec usable = whole_parts - divided.sum(section => lost_parts(timber, section, unit))
 
   // **The threshold.** A log is too defective just when its exact sound share is below it.
   claim (result.verdict is :too_defective)
-    == (usable * 10_000 < book.min_sound_percent.units * whole)
+    == (usable * 10_000 < book.min_sound_percent.units * whole_parts)
   claim (result.verdict is :too_short) == (timber.length < book.trim_cm + book.length_step_cm)
 
-  claim is_nearest_volume(result.gross, whole) and is_nearest_volume(result.sound, usable)
+  claim is_nearest_volume(result.gross, whole, 1) and is_nearest_volume(result.sound, usable, unit)
   claim result.paid == if result.verdict is :accepted { result.sound } else { 0 }
 
   // A crew never owes for a log, nor is paid for more than it holds, and a clean log is never
@@ -69,18 +99,27 @@ pub fn scale(book: Handbook, timber: Timber) -> Scale {
   }
 
   sections = divide(book, timber).sections
-  var gross = 0, spoiled = 0
+  parts_per_unit = common_parts_per_unit(sections)
+  var gross = 0, spoiled: i128 = 0
   for at, section in sections {
     invariant gross == sections[..at].sum(done => all_cells(done))
-    invariant spoiled == sections[..at].sum(done => spoiled_cells(timber.defects, done))
-    invariant 0 <= spoiled <= gross and (spoiled == 0 or not timber.defects.is_empty())
+    invariant spoiled == sections[..at].sum(done => lost_parts(timber, done, parts_per_unit))
+    invariant 0 <= spoiled <= gross * parts_per_unit
+      and (spoiled == 0 or not timber.defects.is_empty())
 
-    gross += gross_wood(section)
-    spoiled += spoiled_wood(timber.defects, section)
+    wood = gross_wood(section)
+    lost = spoiled_parts(timber.defects, section)
+    proof loss_fits(lost, wood, section.length(), parts_per_unit)
+    gross += wood
+    spoiled += lost * (parts_per_unit / section.length())
   }
 
-  sound = to_volume(gross - spoiled)
-  sound_percent = percent_sound(gross - spoiled, gross)
+  gross_parts = i128(gross) * parts_per_unit
+  prove parts_per_unit == unit and gross == whole
+  prove gross_parts == whole_parts
+  prove gross_parts - spoiled == usable
+  sound = to_volume(gross_parts - spoiled, parts_per_unit)
+  sound_percent = percent_sound(gross_parts - spoiled, gross_parts)
   verdict: Verdict = if sections.is_empty() {
     :too_short
   } else if sound_percent is some(percent) and percent < book.min_sound_percent {
@@ -90,5 +129,5 @@ pub fn scale(book: Handbook, timber: Timber) -> Scale {
   }
 
   paid = if verdict is :accepted { sound } else { Volume(0) }
-  Scale { gross: to_volume(gross), sound, sound_percent, verdict, paid }
+  Scale { gross: to_volume(gross, 1), sound, sound_percent, verdict, paid }
 }

@@ -46,6 +46,14 @@ test "the largest log fits, even when its diameters are rounded up" {
   expect scale(coarse, Timber { length: 20_000, butt: 20_000, top: 20_000 }).paid == 111_695.4871
 }
 
+test "the largest log's defects fit, in one section or in two of different lengths" {
+  (trim_cm, max_section_cm) = each((0, 20_000), (1, 10_000))
+  coarse = Handbook { ..book, trim_cm, length_step_cm: 1, max_section_cm, diameter_step_mm: 13_333 }
+  split = Defect { from: 0, to: 20_000, shape: :wedge(0, 180) }
+  scaled = scale(coarse, Timber { length: 20_000, butt: 20_000, top: 20_000, defects: [split] })
+  expect scaled.sound_percent == Percent(50) and scaled.verdict == :accepted
+}
+
 fn circle(diameter_mm: Int) -> F64 { pi * (F64(diameter_mm) / 2000.0).powi(2) }
 
 // A plain model in floats and meters, which looks at each degree of each centimeter.

@@ -1,7 +1,7 @@
 // The tickets that say what a crew is paid for.
 import printf
 import unicode { Align }
-import ./deductions { gross_wood, spoiled_wood }
+import ./deductions { gross_wood, spoiled_parts }
 import ./handbook { Handbook, Percent }
 import ./logs { Timber, Volume }
 import ./pay { Measured, add_up, by_load, measure }
@@ -73,14 +73,15 @@ pub fn log_ticket(book: Handbook, timber: Timber) -> Text uses nothing {
 }
 
 fn section_row(timber: Timber, number: Int, section: Section) -> List<Text> {
-  gross = gross_wood(section)
-  sound = gross - spoiled_wood(timber.defects, section)
+  parts_per_unit = section.length()
+  gross = i128(gross_wood(section)) * parts_per_unit
+  sound = gross - spoiled_parts(timber.defects, section)
   [
     "Section {number}",
     "{section.from}-{section.to}",
     "{section.butt}-{section.top}",
-    "{to_volume(gross)}",
-    "{to_volume(gross) - to_volume(sound)}",
+    "{to_volume(gross, parts_per_unit)}",
+    "{to_volume(gross, parts_per_unit) - to_volume(sound, parts_per_unit)}",
     show_share(percent_sound(sound, gross)),
   ]
 }
