@@ -181,6 +181,31 @@ test "compare sets each load beside the old routine's total" with scenarios {
   })
 }
 
+test "compare shows nothing under Rounding for a log that the old routine culls" with scenarios {
+  rows = """
+    A,38,615,247,181,core 0-615cm 145mm; wedge 0-111cm 260-350deg
+    B,1,410,254,234,core 0-400cm 171mm
+    C,1,615,247,181,
+    D,1,615,247,181,core 0-200cm 80mm
+    """
+  expected = """
+    Load   Logs  Book m³  Old m³  Old - book         %  Rounding    Taper  Defects
+    A         1   0.1121  0.1160     +0.0039    +3.48%    0.0000  -0.0036  +0.0075
+    B         1   0.0953  0.0000     -0.0953  -100.00%    0.0000  -0.0002  -0.0951
+    C         1   0.2194  0.2281     +0.0087    +3.97%   +0.0123  -0.0036   0.0000
+    D         1   0.2093  0.2180     +0.0087    +4.16%   +0.0122  -0.0036  +0.0001
+    Total     4   0.6361  0.5621     -0.0740   -11.63%   +0.0245  -0.0110  -0.0875
+
+    A plus means that the old routine paid more. The last three columns split the
+    difference by cause, in m³. Taper includes trim, and Defects includes rejections.
+
+    """
+  with_tool(() => {
+    write_tally(rows)
+    expect run_command("compare book.json tally.csv") == CommandResult { stdout: expected }
+  })
+}
+
 test "chart shows the difference by diameter and length" with scenarios {
   expected = """
     How much more the old routine paid, as a percentage of what the book pays
@@ -210,6 +235,19 @@ test "chart shows the difference by diameter and length" with scenarios {
     expect run_command("chart book.json tally.csv --diameter-class 10 --length-class 300")
       == CommandResult { stdout: expected }
     expect run_command("chart book.json tally.csv --length-class 0").exit_code == 2
+  })
+}
+
+const sample_tally: Str = embed "../examples/tally.csv"
+
+test "one log that the old routine would cull doesn't turn the sample's finding" with scenarios {
+  with_tool(() => {
+    write_file("tally.csv", sample_tally)
+    lines = run_command("chart book.json tally.csv").stdout.lines().map(line => "{line}")
+    finding = lines.last() else panic("the chart is empty")
+    expect finding.starts_with("By length, the old rounding most favored 10-12 m (")
+    expect finding.ends_with("at +2.23%.")
+    expect lines.first_where(line => line.starts_with("6-8 m"))?.words().get(3) == "+2.10%"
   })
 }
 
