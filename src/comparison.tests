@@ -36,6 +36,36 @@ test "a log that both methods reject shows no difference of any kind" {
   expect totals == Totals { logs: 1 } and totals.percent_of_book(0) is none
 }
 
+type Stout = Int where 100 <= it <= 600
+type Long = Int where 100 <= it <= 1300
+
+// The core widens until it has taken the log past the cull, on both of its diameters. These logs
+// are large enough that the old routine pays nothing only for a cull.
+test "Rounding is what rounding does to the old pay, except for a cull" (
+  length: Long,
+  butt: Stout,
+  top: Stout,
+) {
+  for diameter in 1..=max(butt, top) {
+    rot = Defect { from: 0, to: length, shape: :core(diameter) }
+    timber = Timber { length, butt, top, defects: [rot] }
+    legacy = OldRoutine.scale([timber])[0]
+    is_cull = legacy.paid == 0 or legacy.unrounded_paid == 0
+    totals = totals_of(timber)
+    expect totals.rounding == if is_cull { Volume(0) } else { legacy.paid - legacy.unrounded_paid }
+    expect totals.by_old == legacy.paid
+  }
+}
+
+test "a twig whose diameter rounds to nothing is a cull only if it has a core" {
+  twig = Timber { length: 20_000, butt: 4, top: 4 }
+  split = Defect { from: 0, to: 1, shape: :wedge(0, 1) }
+  rot = Defect { from: 0, to: 1, shape: :core(1) }
+  expect totals_of(twig).rounding == -0.0025
+  expect totals_of(Timber { ..twig, defects: [split] }).rounding == -0.0025
+  expect totals_of(Timber { ..twig, defects: [rot] }).rounding == 0
+}
+
 test "what the book pays doesn't depend on the old routine" (timber: Timber, answer: OldScale) {
   OldRoutine.scale.answer_next([answer])
   expect totals_of(timber).by_book == scale(book, timber).paid
