@@ -8,9 +8,6 @@
   from the spec's description. Its trim (10 cm), its cull (under half sound) and its rounding (to
   whole centimeters, halves up) are guesses, and every comparison depends on them.
 - **Is trim allowed once for a log, or once for each section?** It's taken once, at the top end.
-- **Does a log that rounding saves from the old cull count as favored by rounding?** Its whole volume
-  does. One such log in the sample (T3 38) lifts the 20-25 cm class from +3.54% to +4.26%, nearly
-  into first place. The alternative is to count it under Defects.
 - **Are `T1` and `t1` one load, and `7` and `07` one tag?** They're taken as different, so a log
   that's entered both ways is paid twice. The alternative is to refuse such a tally.
 - **Should a tally end with a count of its logs?** It has none, so a file that was cut short can be
@@ -49,6 +46,9 @@
   it doesn't matter how an accent was typed. Capitals and leading zeros count.
 - A load's rows needn't be together, and loads are listed in the order that they first appear.
 - A log may be wider at the top than at the butt. It can be up to 200 m long and 20 m thick.
+- A log that the old routine culls, on its rounded diameter or on the exact one, has zero under
+  Rounding, in `compare` and in `chart`. One whose diameter rounds to zero is a cull only if it has a
+  core.
 - In a comparison, Taper is the old routine's unrounded gross volume less the book's, or nothing
   for a log that the book rejects as too defective. So it also holds any difference in trim, and the
   handbook's own rounding. Defects is what's left after Rounding and Taper.

@@ -17,17 +17,18 @@ On the sample tally, which is made up, the chart includes this, and then grids o
 length. `--diameter-class CM` and `--length-class CM` set the widths of the classes.
 
     Diameter  Logs          Rounding alone                 Whole difference
-    10-15 cm    32  +4.29%            │██████████  -0.30%          ██│
+    10-15 cm    32  +4.29%            │██████████  -0.29%          ██│
     15-20 cm    49  +2.49%            │██████      -0.81%       █████│
-    20-25 cm    57  +4.26%            │██████████  +1.60%            │██████████
-    25-30 cm    33  +1.61%            │████        +0.05%            │▌
-    30-35 cm    42  +2.02%            │████▌       +0.97%            │██████
+    20-25 cm    57  +3.52%            │████████    +1.64%            │██████████
+    25-30 cm    33  +1.61%            │████        +0.06%            │▌
+    30-35 cm    42  +2.02%            │████▌       +1.01%            │██████
     35-40 cm    46  +1.57%            │███▌        +0.56%            │███▌
-    40-45 cm    41  +1.54%            │███▌        +0.60%            │████
+    40-45 cm    41  +1.54%            │███▌        +0.63%            │████
 
 Rounding twice adds 3 mm to a diameter on average, which is worth most on a thin log. But the old
 routine also takes a log for a cylinder, which costs long, thin logs more than that. "Rounding
 alone" is what the old routine pays, less what it pays when it's given the exact mean diameter.
+It's zero for a log that the old routine culls on either diameter, since rejections go under Defects.
 
 It exits with 1 for a bad file or an unknown log, 2 for a bad command line, and 3 if output was lost.
 

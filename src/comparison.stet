@@ -20,6 +20,9 @@ pub type Totals {
 fn Totals.of_log(book: Scale, legacy: OldScale) -> Totals {
   claim result.logs == 1 and result.by_book == book.paid and result.by_old == legacy.paid
 
+  // A cull is a rejection, even if rounding tipped it, so it goes under Defects.
+  rounding = if legacy.is_ever_culled { Volume(0) } else { legacy.paid - legacy.unrounded_paid }
+
   // A rejected log's shape makes no difference to its pay.
   taper = if book.verdict is :too_defective {
     Volume(0)
@@ -31,9 +34,9 @@ fn Totals.of_log(book: Scale, legacy: OldScale) -> Totals {
     logs: 1,
     by_book: book.paid,
     by_old: legacy.paid,
-    rounding: legacy.paid - legacy.unrounded_paid,
+    rounding,
     taper,
-    defects: legacy.unrounded_paid - book.paid - taper,
+    defects: legacy.paid - book.paid - rounding - taper,
   }
 }
 

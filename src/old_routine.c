@@ -2,6 +2,7 @@
 // files: legacy
 // cc: -Ilegacy legacy/logscale.c -ffp-contract=off -lm
 #include <math.h>
+#include <stdbool.h>
 #include "logscale.h"
 #include "stet.h"
 
@@ -15,6 +16,18 @@ static struct flaw to_flaw(Defect defect) {
   return (struct flaw){FLAW_WEDGE, length_cm, defect.shape.wedge.width};
 }
 
+// The routine returns 0 for a cull, but also for a log that it finds no wood in. It culls such a
+// log only for a core, since a wedge is a share of nothing.
+static bool is_cull(double diameter_cm, int length_cm, const struct flaw *flaws, size_t count) {
+  if (scale_net(diameter_cm, length_cm, flaws, count) > 0) return false;
+  if (scale_gross(diameter_cm, length_cm) > 0) return true;
+  for (size_t i = 0; i < count; i++) {
+    if (flaws[i].kind == FLAW_CORE) return true;
+  }
+
+  return false;
+}
+
 static OldScale scale_log(Timber timber) {
   size_t count = timber.defects.size;
   struct flaw *flaws = count == 0 ? NULL : stet_allocate(count * sizeof *flaws);
@@ -26,6 +39,8 @@ static OldScale scale_log(Timber timber) {
     .paid = to_volume(scale_net(rounded_cm, timber.length, flaws, count)),
     .unrounded_paid = to_volume(scale_net(exact_cm, timber.length, flaws, count)),
     .unrounded_gross = to_volume(scale_gross(exact_cm, timber.length)),
+    .is_ever_culled = is_cull(rounded_cm, timber.length, flaws, count)
+      || is_cull(exact_cm, timber.length, flaws, count),
   };
 }
 

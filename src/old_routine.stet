@@ -11,6 +11,8 @@ pub data OldScale {
   // tell the effect of its rounding from its other differences.
   unrounded_paid: OldVolume,
   unrounded_gross: OldVolume,
+
+  is_ever_culled: Bool,  // on the rounded diameter, on the exact one, or on both
 }
 
 pub port OldRoutine {

@@ -9,14 +9,22 @@ fn paid_with(take defects: List<Defect>) -> Volume {
 }
 
 test "a log is a cylinder at its mean diameter" {
-  expect scale(Timber { length: 419, butt: 340, top: 260 })
-    == OldScale { paid: 0.2827, unrounded_paid: 0.2827, unrounded_gross: 0.2827 }
+  expect scale(Timber { length: 419, butt: 340, top: 260 }) == OldScale {
+    paid: 0.2827,
+    unrounded_paid: 0.2827,
+    unrounded_gross: 0.2827,
+    is_ever_culled: false,
+  }
 }
 
 test "diameters are rounded twice" {
   // The true mean is 20.0 cm. The ends become 21 and 20, and their mean becomes 21.
-  expect scale(Timber { length: 410, butt: 205, top: 195 })
-    == OldScale { paid: 0.1385, unrounded_paid: 0.1257, unrounded_gross: 0.1257 }
+  expect scale(Timber { length: 410, butt: 205, top: 195 }) == OldScale {
+    paid: 0.1385,
+    unrounded_paid: 0.1257,
+    unrounded_gross: 0.1257,
+    is_ever_culled: false,
+  }
 }
 
 test "overlapping defects are subtracted separately" {
