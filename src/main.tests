@@ -267,6 +267,64 @@ test "bad input is named, and nothing is printed" with scenarios {
   })
 }
 
+test "every command refuses a tally with look-alike names" with scenarios {
+  command = each("measure", "compare", "chart", "explain")
+  arguments = "{command} book.json tally.csv{if command == "explain" { " T1 7" } else { "" }}"
+  with_tool(() => {
+    write_tally("T1,7,310,400,300,\nT1,8,410,300,260,\nT1,07,310,400,300,")
+    expect run_command(arguments)
+      == refusal("tally.csv, line 4: log 07 of load T1 looks like log 7 on line 2")
+
+    write_tally("T1,7,310,400,300,\nT2,7,410,300,260,\nt01,8,310,400,300,")
+    expect run_command(arguments)
+      == refusal("tally.csv, line 4: load t01 looks like load T1 on line 2")
+  })
+}
+
+test "names that don't look alike are paid, and keep their capitals and zeros" with scenarios {
+  rows = """
+    T1,7,310,400,300,
+    T1,70,310,400,300,
+    T1,101,310,400,300,
+    T1,11,310,400,300,
+    t10,07,410,300,260,
+    t10,a0,410,300,260,
+    t10,A,410,300,260,
+    """
+  expected = """
+    Load T1
+    Log    Length cm  Gross m³  Defects m³    Sound  Paid m³
+    7            310    0.2974      0.0000  100.00%   0.2974
+    70           310    0.2974      0.0000  100.00%   0.2974
+    101          310    0.2974      0.0000  100.00%   0.2974
+    11           310    0.2974      0.0000  100.00%   0.2974
+    Total               1.1896      0.0000            1.1896
+
+    Load t10
+    Log    Length cm  Gross m³  Defects m³    Sound  Paid m³
+    07           410    0.2469      0.0000  100.00%   0.2469
+    a0           410    0.2469      0.0000  100.00%   0.2469
+    A            410    0.2469      0.0000  100.00%   0.2469
+    Total               0.7407      0.0000            0.7407
+
+    To pay: 1.9303 m³, from 7 logs
+
+    """
+  with_tool(() => {
+    write_tally(rows)
+    expect run_command("measure book.json tally.csv") == CommandResult { stdout: expected }
+  })
+}
+
+test "explain doesn't find a log by a look-alike name" with scenarios {
+  with_tool(() => {
+    expect run_command("explain book.json tally.csv north 2")
+      == refusal("tally.csv has no log 2 in load north")
+    expect run_command("explain book.json tally.csv North 02")
+      == refusal("tally.csv has no log 02 in load North")
+  })
+}
+
 test "names can't send escapes to the terminal" with scenarios {
   with_tool(() => {
     write_file("odd.csv", "{tally_csv}\n\x1b[2J,\x1b[2J,410,300,300,")
