@@ -8,8 +8,6 @@
   from the spec's description. Its trim (10 cm), its cull (under half sound) and its rounding (to
   whole centimeters, halves up) are guesses, and every comparison depends on them.
 - **Is trim allowed once for a log, or once for each section?** It's taken once, at the top end.
-- **Are `T1` and `t1` one load, and `7` and `07` one tag?** They're taken as different, so a log
-  that's entered both ways is paid twice. The alternative is to refuse such a tally.
 - **Should a tally end with a count of its logs?** It has none, so a file that was cut short can be
   paid as it stands, even if its last number lost a digit.
 
@@ -21,6 +19,7 @@
    threshold.
 5. Every log counts once in its truckload's total, and once in the chart.
 6. What a crew is owed by the book never depends on the old routine.
+7. No log is paid twice under look-alike names.
 
 ## Other rules
 - A log gets the fewest sections that the handbook allows, as equal as whole steps can be, with the
@@ -43,7 +42,14 @@
   row, it's refused, since stray quotes such as ditto marks would otherwise hide logs.
 - Names of loads and logs that read the same are the same, in the tally and on the command line.
   Invisible characters and the spaces around a name are dropped, any gap inside it is one space, and
-  it doesn't matter how an accent was typed. Capitals and leading zeros count.
+  it doesn't matter how an accent was typed. Names are printed with their capitals and leading
+  zeros, and `explain` needs those as they were written.
+- Two names look alike if they then differ only in capitals, in leading zeros of any run of digits,
+  or both. So `T1` and `t01` do, as do `1.5` and `1.05`, but `a0` and `A` don't. Every command
+  refuses a tally with two look-alike loads, or two look-alike tags in one load, and gives both
+  spellings and both lines.
+- Digits may be in any script. Capitals follow Unicode's default rules, so `ß` looks like `ss` and
+  `SS`, but the Turkish `İ` and `ı` look like neither `i` nor `I`.
 - A load's rows needn't be together, and loads are listed in the order that they first appear.
 - A log may be wider at the top than at the butt. It can be up to 200 m long and 20 m thick.
 - A log that the old routine culls, on its rounded diameter or on the exact one, has zero under

@@ -25,3 +25,26 @@ pub Name is FromText {
     if spelling.is_empty() { none } else { Name { spelling } }
   }
 }
+
+// Two names look alike if their keys are equal. A key has no capitals, and no zeros at the start of
+// a run of digits, though a run that's all zeros keeps one.
+pub fn Name.look_alike_key(self) -> Text {
+  folded = unicode.name_key(@spelling)
+  if folded.is_ascii() and not folded.has('0') { return folded }  // This saves a copy.
+
+  var key = "", leading_zero: Char? = none, is_in_number = false
+  for char in folded.chars {
+    digit = unicode.digit_value(char)
+    if digit == 0 and not is_in_number {
+      leading_zero = char
+      continue
+    }
+
+    is_in_number = digit is not none
+    if leading_zero.take() is some(zero) and not is_in_number { key.push_char(zero) }
+    key.push_char(char)
+  }
+
+  if leading_zero is some(zero) { key.push_char(zero) }
+  key
+}

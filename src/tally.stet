@@ -74,24 +74,44 @@ fn read_rows(text: Str) -> List<Entry> {
     }
   }
 
-  var entries = List<Entry>(), line_of = Map<(Name, Name), Int>()
+  var entries = List<Entry>(), seen = SeenNames {}
   while reader.next() {
     line = reader.line
     check_is_one_row(reader.row, reader.names.size, line)
     check_no_stray_defect(reader)
     row = reader.decode<Row>(csv.RecordOptions { trim_cells: true })
-    first_line = line_of.get_or_insert((row.load, row.log), line)
-    if first_line != line {
-      fail BadLine {
-        line,
-        problem: "log {row.log} of load {row.load} is also on line {first_line}",
-      }
-    }
-
+    seen.add(row.load, row.log, line)
     entries.push(Entry { load: row.load, tag: row.log, timber: row.timber(line) })
   }
 
   entries
+}
+
+data Sighting { name: Name, line: Int }
+data SeenLoad { first: Sighting, tags: Map<Text, Sighting> = Map() }
+
+// The loads so far and each one's tags, by their look-alike keys.
+data SeenNames { loads: Map<Text, SeenLoad> = Map() }
+
+fn SeenNames.add(edit self, load: Name, tag: Name, line: Int) {
+  edit seen = @loads.get_or_insert_by(load.look_alike_key(), () => SeenLoad {
+    first: Sighting { name: load, line },
+  })
+
+  if seen.first.name != load {
+    fail BadLine {
+      line,
+      problem: "load {load} looks like load {seen.first.name} on line {seen.first.line}",
+    }
+  }
+
+  key = tag.look_alike_key()
+  if seen.tags.get(key) is some(first) {
+    clash = if first.name == tag { "is also" } else { "looks like log {first.name}" }
+    fail BadLine { line, problem: "log {tag} of load {load} {clash} on line {first.line}" }
+  }
+
+  seen.tags[key] = Sighting { name: tag, line }
 }
 
 // Two stray quotes, such as ditto marks, make one cell of all that lies between them. That's valid
