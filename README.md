@@ -69,6 +69,9 @@ For every handbook and log:
 - Once a row has been split into cells, its log has as many defects as its `defects` cell lists, and
   none runs past its end. A core's width is accepted just when it's from 1 mm to that of the log's
   wider end.
+- In a tally that's accepted, no two loads have the same look-alike key, and nor do two tags in one
+  load. That a key drops just capitals and leading zeros is only tested, as is that a tally with no
+  such pair is accepted.
 - In `measure`, each log is in its own load, once. Each total is the sum of its logs' volumes, and
   the loads' pay adds up to the whole tally's. Putting those figures on the ticket is only tested.
 - In a comparison, each log's book volume is the same whatever the old routine answers. The loads'
@@ -77,9 +80,9 @@ For every handbook and log:
   logs'. The three causes add up to the difference, since Defects is what the other two leave.
 
 ## What's only tested
-- The rest of reading the files: that every row becomes a log, that a repeated log is noticed, and
-  each defect's place and bearings. Generated tallies are written out and read back, and so are ones
-  with blank rows, stray quotes, misplaced defects and invisible characters in their names.
+- The rest of reading the files: that every row becomes a log, how a name is tidied, and each
+  defect's place and bearings. Generated tallies are written out and read back, and so are ones with
+  blank rows, stray quotes, misplaced defects, and names with invisible characters, capitals or zeros.
 - All printing and drawing. What `measure` and `explain` print is read back for generated logs.
 - That a log goes in the right load and size class, and a difference under the right cause.
 - The constant that turns exact units into cubic meters, and that sections are as few and as equal

@@ -34,6 +34,9 @@ fn bad_defect(line: Int, written: Str, problem: DefectProblem) -> BadLine {
 
 // One bad row refuses the whole tally, since a total that left it out would look complete.
 pub fn parse(text: Str) -> List<Entry> {
+  // **No log twice.** Loads that look alike are one load, and no two of its tags look alike.
+  claim if succeeds { has_no_look_alikes(result) }
+
   read_rows(clear_blank_rows(text)) catch failure {
     fail match failure {
       csv.ParseError(e) => BadLine { line: e.line, problem: "{e.kind.message()}" }
@@ -41,6 +44,19 @@ pub fn parse(text: Str) -> List<Entry> {
       BadLine(e) => e
     }
   }
+}
+
+spec fn has_no_look_alikes(entries: [Entry]) -> Bool {
+  every later in 0..entries.size {
+    every earlier in entries[..later] {
+      are_told_apart(earlier.load, earlier.tag, entries[later].load, entries[later].tag)
+    }
+  }
+}
+
+spec fn are_told_apart(load: Name, tag: Name, other_load: Name, other_tag: Name) -> Bool {
+  load.look_alike_key() != other_load.look_alike_key()
+    or (load == other_load and tag.look_alike_key() != other_tag.look_alike_key())
 }
 
 // A named reader skips only empty lines, so this turns each blank row into those. Every other row
@@ -64,6 +80,8 @@ fn clear_blank_rows(text: Str) -> Text {
 }
 
 fn read_rows(text: Str) -> List<Entry> {
+  claim if succeeds { has_no_look_alikes(result) }
+
   var reader = csv.named_reader(text, ',')
   columns = csv.column_names<Row>()
   check_is_one_row(reader.names, columns.size, reader.line)
@@ -76,6 +94,9 @@ fn read_rows(text: Str) -> List<Entry> {
 
   var entries = List<Entry>(), seen = SeenNames {}
   while reader.next() {
+    invariant has_no_look_alikes(entries)
+    invariant every entry in entries { seen.has(entry.load, entry.tag) }
+
     line = reader.line
     check_is_one_row(reader.row, reader.names.size, line)
     check_no_stray_defect(reader)
@@ -93,7 +114,20 @@ data SeenLoad { first: Sighting, tags: Map<Text, Sighting> = Map() }
 // The loads so far and each one's tags, by their look-alike keys.
 data SeenNames { loads: Map<Text, SeenLoad> = Map() }
 
+spec fn SeenNames.has(self, load: Name, tag: Name) -> Bool {
+  @loads.get(load.look_alike_key()) is some(seen)
+    and seen.first.name == load
+    and seen.tags.has(tag.look_alike_key())
+}
+
 fn SeenNames.add(edit self, load: Name, tag: Name, line: Int) {
+  claim if succeeds { @has(load, tag) }
+  claim every other_load: Name, other_tag: Name {
+    if succeeds and (old self).has(other_load, other_tag) {
+      @has(other_load, other_tag) and are_told_apart(other_load, other_tag, load, tag)
+    }
+  }
+
   edit seen = @loads.get_or_insert_by(load.look_alike_key(), () => SeenLoad {
     first: Sighting { name: load, line },
   })
