@@ -69,6 +69,7 @@ For every handbook and log:
 - Once a row has been split into cells, its log has as many defects as its `defects` cell lists, and
   none runs past its end. A core's width is accepted just when it's from 1 mm to that of the log's
   wider end.
+- The name of a load or a log is never blank.
 - In a tally that's accepted, no two loads have the same look-alike key, and nor do two tags in one
   load. That a key drops just capitals and leading zeros is only tested, as is that a tally with no
   such pair is accepted.

@@ -3,6 +3,7 @@ import unicode
 
 // The field is private, so a name can only come from `read`.
 pub type Name { spelling: Text }
+  claim not @spelling.is_blank()
 
 pub Name is Equal
 
@@ -22,7 +23,7 @@ pub Name is FromText {
     }
 
     spelling = unicode.nfc(unicode.words(visible).join(" "))
-    if spelling.is_empty() { none } else { Name { spelling } }
+    if spelling.is_blank() { none } else { Name { spelling } }
   }
 }
 

@@ -131,6 +131,12 @@ test "names are the same just when they read the same" (on_load: Disguise, on_ta
   }
 }
 
+test "a name of nothing but spaces and invisible characters is refused" (disguise: Disguise) {
+  blank = disguise.cell(each("", " "))
+  expect problem_in("{header}{blank},1,410,300,260,") == "2: load: can't be blank"
+  expect problem_in("{header}A,{blank},410,300,260,") == "2: log: can't be blank"
+}
+
 // No two of these look alike. Each # is where a run of digits begins, so zeros can go there.
 const stems: List<Text> = [
   "#0", "#7", "#70", "#11", "#101", "a", "a#0", "é#1-#20", "e#1-#20", "é#120", "οδος #1", "ёж#1",
