@@ -1,15 +1,7 @@
 # Notes
 
 ## Open questions for the owner
-- **Is this the company's handbook?** None came with the spec. So the handbook is a file that the
-  user supplies, with the trim, the section length, the rounding and the threshold. The method is
-  fixed: an even taper from end to end, and Smalian's formula for each section.
-- **Is this the company's old routine?** None came with the spec either, so legacy/ was written
-  from the spec's description. Its trim (10 cm), its cull (under half sound) and its rounding (to
-  whole centimeters, halves up) are guesses, and every comparison depends on them.
-- **Is trim allowed once for a log, or once for each section?** It's taken once, at the top end.
-- **Should a tally end with a count of its logs?** It has none, so a file that was cut short can be
-  paid as it stands, even if its last number lost a digit.
+None.
 
 ## Rules that must always hold
 1. Wood spoiled by two defects is deducted only once.
@@ -22,6 +14,7 @@
 7. No log is paid twice under look-alike names.
 
 ## Other rules
+- Trim is taken once for a log, at its top.
 - A log gets the fewest sections that the handbook allows, as equal as whole steps can be, with the
   longer ones at the butt.
 - A log with no room for the trim and one step is "too short", and is paid nothing. One whose

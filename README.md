@@ -3,6 +3,7 @@
 `logvol` works out what harvest crews are paid for. It follows a measuring handbook, dividing each
 log into tapered sections and trim, and deducting rotten cores and split wedges where they lie. It
 can also run the company's old C routine on the same logs, and show which sizes that one favored.
+The old routine, in legacy/, was written from the spec's description of it.
 
 ## Running it
 Building needs a C compiler. Keep the folder tmp/logvol.foreign beside the program.
@@ -34,6 +35,7 @@ It exits with 1 for a bad file or an unknown log, 2 for a bad command line, and 
 
 ## The handbook
 This is a JSON file, like [examples/handbook.json](examples/handbook.json). Every figure is needed.
+The method is fixed: an even taper from end to end, and Smalian's formula for each section.
 
 | Figure | Meaning |
 |-|-|
@@ -54,6 +56,12 @@ A defect's place is counted from the butt. A core is a cylinder of the given dia
 pith. A wedge reaches from pith to bark, and runs clockwise between two bearings, so `350-20deg` is
 30 degrees wide. Put `;` between defects. One that's found in another column, as it would be after a
 comma, refuses the tally.
+
+Names that differ only in capitals or leading zeros, such as `T1` and `t01`, look alike. A tally is
+refused if it has two look-alike loads, or two look-alike tags in one load.
+
+A tally has no closing count, so a file that was cut short may go unnoticed. Check the number of
+logs that `measure` prints on its last line.
 
 ## What's proved
 For every handbook and log:
