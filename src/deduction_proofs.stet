@@ -53,13 +53,6 @@ proof fn sectors_add_up(section: Section, end: Int) {
   if end > section.from { sectors_add_up(section, end - 1) }
 }
 
-proof fn sector_is_between(section: Section, first: Int, position: Int, last: Int) {
-  require first <= position <= last
-  claim min(sector(section, first), sector(section, last))
-    <= sector(section, position)
-    <= max(sector(section, first), sector(section, last))
-}
-
 proof fn sector_fits(section: Section, position: Int) {
   require section.from <= position < section.to
   claim 0 <= sector(section, position) <= round_sector(section, max(section.butt, section.top))
@@ -83,10 +76,7 @@ proof fn core_is_uniform(section: Section, core: Int, from: Int, to: Int) {
     parts == sectors_before(section, to) - sectors_before(section, from)
   }
 
-  if to - 1 > from {
-    core_is_uniform(section, core, from, to - 1)
-    sector_is_between(section, from, to - 2, to - 1)
-  }
+  if to - 1 > from { core_is_uniform(section, core, from, to - 1) }
 }
 
 proof fn marks_are_counted(defects: [Defect], position: Int, marks: [Bool], degrees: Int) {
@@ -114,7 +104,6 @@ proof fn sector_area(
       sector_within(section, position, core)
     }
 
-  sector_fits(section, position)
   if diameter > 0 {
     sector_area(defects, section, position, core, bearing, diameter - 1)
   }
@@ -146,13 +135,6 @@ proof fn splits_continue(defects: [Defect], from: Int, to: Int, degrees: Int) {
   if degrees > 0 { splits_continue(defects, from, to, degrees - 1) }
 }
 
-proof fn one_more_slice(section: Section, damage: Damage, from: Int, to: Int) {
-  require section.from < to
-  claim damaged_parts(section, damage, from, to) - damaged_parts(section, damage, from, to - 1)
-    == damage.split * sector(section, to - 1)
-      + (360 - damage.split) * sector_within(section, to - 1, damage.core)
-}
-
 proof fn stretch_is_uniform(
   defects: [Defect],
   section: Section,
@@ -168,10 +150,8 @@ proof fn stretch_is_uniform(
 
   if to > from {
     stretch_is_uniform(defects, section, damage, from, to - 1)
-    prove is_widest_core(defects, to - 1, damage.core)
     splits_continue(defects, from, to, 360)
     slice_area(defects, section, to - 1, damage.core, 360)
-    one_more_slice(section, damage, from, to)
   }
 }
 
@@ -195,10 +175,8 @@ proof fn sector_is_bounded(
       sector_within(section, position, diameter)
     }
 
-  sector_fits(section, position)
   if diameter > 0 {
     sector_is_bounded(defects, section, position, bearing, diameter - 1)
-    round_sector_grows(section, diameter - 1, diameter)
   }
 }
 

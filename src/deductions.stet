@@ -178,6 +178,7 @@ fn wood_per_degree(section: Section, from: Centimeters, to: Centimeters) -> Int 
   require section.from <= from < to <= section.to
   claim result == sectors_before(section, to) - sectors_before(section, from)
 
+  // A stretch is the slices before its end, less those before its start.
   proof sectors_add_up(section, from)
   proof sectors_add_up(section, to)
   (to - from) * (

@@ -72,8 +72,6 @@ proof fn loss_fits(lost: Int, wood: Int, length: Int, parts_per_unit: Int) {
   require length >= 1 and parts_per_unit >= 1 and parts_per_unit % length == 0
   require 0 <= lost <= wood * length
   claim 0 <= lost * (parts_per_unit / length) <= wood * parts_per_unit
-
-  mul_monotonic(lost, wood * length, parts_per_unit / length)
 }
 
 pub fn scale(book: Handbook, timber: Timber) -> Scale {
@@ -102,6 +100,7 @@ pub fn scale(book: Handbook, timber: Timber) -> Scale {
   parts_per_unit = common_parts_per_unit(sections)
   var gross = 0, spoiled: i128 = 0
   for at, section in sections {
+    // The totals so far are those of the sections so far.
     invariant gross == sections[..at].sum(done => all_cells(done))
     invariant spoiled == sections[..at].sum(done => lost_parts(timber, done, parts_per_unit))
     invariant 0 <= spoiled <= gross * parts_per_unit
