@@ -46,8 +46,8 @@ None.
 - A load's rows needn't be together, and loads are listed in the order that they first appear.
 - A log may be wider at the top than at the butt. It can be up to 200 m long and 20 m thick.
 - A log that the old routine culls, on its rounded diameter or on the exact one, has zero under
-  Rounding, in `compare` and in `chart`. One whose diameter rounds to zero is a cull only if it has a
-  core.
+  Rounding, in `compare` and in `chart`. One whose diameter rounds to zero is a cull only if it has
+  a core.
 - In a comparison, Taper is the old routine's unrounded gross volume less the book's, or nothing
   for a log that the book rejects as too defective. So it also holds any difference in trim, and the
   handbook's own rounding. Defects is what's left after Rounding and Taper.

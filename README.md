@@ -29,7 +29,7 @@ length. `--diameter-class CM` and `--length-class CM` set the widths of the clas
 Rounding twice adds 3 mm to a diameter on average, which is worth most on a thin log. But the old
 routine also takes a log for a cylinder, which costs long, thin logs more than that. "Rounding
 alone" is what the old routine pays, less what it pays when it's given the exact mean diameter.
-It's zero for a log that the old routine culls on either diameter, since rejections go under Defects.
+It's zero for a log that the old routine culls on either diameter, since that's a rejection.
 
 It exits with 1 for a bad file or an unknown log, 2 for a bad command line, and 3 if output was lost.
 
@@ -78,9 +78,8 @@ For every handbook and log:
   none runs past its end. A core's width is accepted just when it's from 1 mm to that of the log's
   wider end.
 - The name of a load or a log is never blank.
-- In a tally that's accepted, no two loads have the same look-alike key, and nor do two tags in one
-  load. That a key drops just capitals and leading zeros is only tested, as is that a tally with no
-  such pair is accepted.
+- A tally that's accepted has no two look-alike loads, and no two look-alike tags in one load. Which
+  names look alike is only tested, as is that a tally with no such pair is accepted.
 - In `measure`, each log is in its own load, once. Each total is the sum of its logs' volumes, and
   the loads' pay adds up to the whole tally's. Putting those figures on the ticket is only tested.
 - In a comparison, each log's book volume is the same whatever the old routine answers. The loads'
@@ -91,7 +90,7 @@ For every handbook and log:
 ## What's only tested
 - The rest of reading the files: that every row becomes a log, how a name is tidied, and each
   defect's place and bearings. Generated tallies are written out and read back, and so are ones with
-  blank rows, stray quotes, misplaced defects, and names with invisible characters, capitals or zeros.
+  blank rows, stray quotes, misplaced defects, and disguised or look-alike names.
 - All printing and drawing. What `measure` and `explain` print is read back for generated logs.
 - That a log goes in the right load and size class, and a difference under the right cause.
 - The constant that turns exact units into cubic meters, and that sections are as few and as equal
@@ -99,4 +98,5 @@ For every handbook and log:
 - The old routine, in legacy/. It runs in a sandbox, and the number and range of its answers are
   checked on every call.
 
-Arithmetic overflow is checked at run time. Three million logs take about 4 seconds and 1.1 GB.
+Arithmetic overflow is checked at run time. Three million logs take about 5 seconds and 1.1 GB, or
+1.4 GB if each is a load of its own.
