@@ -1,7 +1,11 @@
 # Notes
 
 ## Open questions for the owner
-None.
+1. Is a grade's "length without trim" the sum of the log's sections? We took it so, since what's
+   left over after the last whole step is trim too. With 10 cm of trim and steps of 10 cm, a 419 cm
+   log counts as 400 cm and not 409, so it misses a minimum of 405.
+2. Will `pay --csv` be opened in a spreadsheet? We only quote a crew's name, as the ticket says, so a
+   spreadsheet would run a name such as `=A1` as a formula, and show `007` as 7.
 
 ## Rules that must always hold
 1. Wood spoiled by two defects is deducted only once.
@@ -12,6 +16,12 @@ None.
 5. Every log counts once in its truckload's total, and once in the chart.
 6. What a crew is owed by the book never depends on the old routine.
 7. No log is paid twice under look-alike names.
+8. In `pay`, every log is paid, held or rejected exactly once, under its own crew. Paid and held
+   volumes add up exactly to what `measure` pays.
+9. A crew's money depends only on its own logs, the handbook and the rates: never on other crews,
+   the order of rows or the old routine.
+10. Each row's amount is within half a cent of its volume times its price, and the crews' amounts
+    add up exactly to the total.
 
 ## Other rules
 - Trim is taken once for a log, at its top.
@@ -33,14 +43,15 @@ None.
   wherever they are and however many cells they have.
 - A quoted cell may have several lines. But if two lines of a row each have commas enough for a whole
   row, it's refused, since stray quotes such as ditto marks would otherwise hide logs.
-- Names of loads and logs that read the same are the same, in the tally and on the command line.
-  Invisible characters and the spaces around a name are dropped, any gap inside it is one space, and
-  it doesn't matter how an accent was typed. Names are printed with their capitals and leading
-  zeros, and `explain` needs those as they were written.
+- Names of loads, logs, crews and grades that read the same are the same, in the files and on the
+  command line. Invisible characters and the spaces around a name are dropped, any gap inside it is
+  one space, and it doesn't matter how an accent was typed. Names are printed with their capitals
+  and leading zeros, and `explain` needs those as they were written. A control character in a name
+  is printed as `�`, even in CSV.
 - Two names look alike if they then differ only in capitals, in leading zeros of any run of digits,
   or both. So `T1` and `t01` do, as do `1.5` and `1.05`, but `a0` and `A` don't. Every command
   refuses a tally with two look-alike loads, or two look-alike tags in one load, and gives both
-  spellings and both lines.
+  spellings and both lines. `pay` does the same for two look-alike crews, in any loads.
 - Digits may be in any script. Capitals follow Unicode's default rules, so `ß` looks like `ss` and
   `SS`, but the Turkish `İ` and `ı` look like neither `i` nor `I`.
 - A load's rows needn't be together, and loads are listed in the order that they first appear.
@@ -54,3 +65,16 @@ None.
 - The chart classes a log by its measured length and the mean of its measured ends. A class includes
   its lower bound. Its percentage is of the class's whole book volume, and is "n/a" if that's zero.
   A dot in a grid means that there are no such logs. Each column of bars has its own scale.
+- A load may have several crews, but they share its tags, so two crews can't both have its log 7.
+- Rates are refused if they have no grades, a repeated or look-alike grade name, or a grade whose
+  three minimums are each at least those of one earlier grade. As in the handbook, a percentage
+  can't be over 100.
+- In `pay`, the first of these decides: the book rejects the log; it's held for its taper; it's paid
+  at the first grade that it meets; it's held for having no grade.
+- A grade's minimum length applies to the sum of the log's sections. A log has "no volume", and so
+  counts as wholly sound, only if all its diameters round to zero. One that's merely too small to
+  show in 0.0001 m³ has its own sound share.
+- A crew has a row for each load and grade in which it has paid logs, even if they have no volume or
+  the price is zero. Money is rounded once for each row, half up, and totals add the printed figures.
+- A statement's crews and loads are in the order that they first appear in the whole tally, counting
+  held and rejected logs. Its grades are in the rates' order, and its unpaid logs in the tally's.
