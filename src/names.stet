@@ -1,4 +1,5 @@
-// The name of a load or a log. It has one spelling, so that names which read the same are equal.
+// The name of a load, a log, a crew or a grade. It has one spelling, so that names which read the
+// same are equal.
 import unicode
 
 // The field is private, so a name can only come from `read`.

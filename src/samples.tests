@@ -1,6 +1,7 @@
 // Values that several modules' tests share.
 import ./handbook { Handbook }
 import ./names { Name }
+import ./rates { Grade, Rates }
 
 pub fn named(typed: Str) -> Name { Name.read(typed) else panic("a test's names aren't blank") }
 
@@ -13,6 +14,21 @@ pub const book = Handbook {
   diameter_step_mm: 2,
   diameter_rounding: :half_even,
   min_sound_percent: 50,
+}
+
+pub const rates_json: Str = embed "../examples/rates.json"
+
+pub fn sample_rates() -> Rates {
+  saw = Grade {
+    name: named("Saw"),
+    price: 18.50,
+    min_diameter_mm: 250,
+    min_length_cm: 400,
+    min_sound_percent: 75,
+  }
+
+  pulp = Grade { name: named("Pulp"), price: 9.25, min_diameter_mm: 80 }
+  Rates { max_taper_mm_per_m: 40, grades: [saw, pulp] }
 }
 
 // A clean log, one whose defects overlap, one that the old routine wrongly culls, one that's too
