@@ -6,6 +6,8 @@ import ./names { Name }
 
 pub data Entry { load: Name, tag: Name, timber: Timber }
 
+pub data CrewEntry { crew: Name, entry: Entry }
+
 pub data BadLine { line: Int, problem: Text }
 
 data Row {
@@ -18,6 +20,13 @@ data Row {
 }
 
 Row is csv.Csv
+
+data CrewCell { crew: Name }
+
+CrewCell is csv.Csv
+
+// There's a crew for each entry if crews were asked for, and otherwise there are none.
+data Columns { entries: List<Entry>, crews: List<Name> }
 
 table DefectProblem | message: Str {
   unreadable        | "should look like `core 0-150cm 80mm` or `wedge 0-150cm 350-20deg`"
@@ -32,12 +41,27 @@ fn bad_defect(line: Int, written: Str, problem: DefectProblem) -> BadLine {
   BadLine { line, problem: "the defect `{written.trim()}` {problem.message}" }
 }
 
-// One bad row refuses the whole tally, since a total that left it out would look complete.
+// Ignores any crew column.
 pub fn parse(text: Str) -> List<Entry> {
   // **No log twice.** Loads that look alike are one load, and no two of its tags look alike.
   claim if succeeds { has_no_look_alikes(result) }
 
-  read_rows(clear_blank_rows(text)) catch failure {
+  columns = read_columns(text, needs_crews: false)
+  take columns.entries
+}
+
+pub fn parse_with_crews(text: Str) -> List<CrewEntry> {
+  Columns { entries, crews } = take read_columns(text, needs_crews: true)
+  var logs = List<CrewEntry>()
+  for at, entry in take entries { logs.push(CrewEntry { crew: crews[at], entry }) }
+  logs
+}
+
+// One bad row refuses the whole tally, since a total that left it out would look complete.
+fn read_columns(text: Str, needs_crews: Bool) -> Columns {
+  claim if succeeds { has_no_look_alikes(result.entries) }
+
+  read_rows(clear_blank_rows(text), needs_crews) catch failure {
     fail match failure {
       csv.ParseError(e) => BadLine { line: e.line, problem: "{e.kind.message()}" }
       csv.RecordError(e) => BadLine { line: e.line, problem: "{e.column}: {e.message}" }
@@ -79,20 +103,18 @@ fn clear_blank_rows(text: Str) -> Text {
   cleared
 }
 
-fn read_rows(text: Str) -> List<Entry> {
-  claim if succeeds { has_no_look_alikes(result) }
+fn read_rows(text: Str, needs_crews: Bool) -> Columns {
+  claim if succeeds { has_no_look_alikes(result.entries) }
 
   var reader = csv.named_reader(text, ',')
   columns = csv.column_names<Row>()
   check_is_one_row(reader.names, columns.size, reader.line)
   reader.rename_columns(name => name.trim())
-  for column in columns {
-    if not reader.names.has(column) {
-      fail BadLine { line: reader.line, problem: "there's no column named {column}" }
-    }
-  }
+  for column in columns { check_has_column(reader, column) }
+  if needs_crews { check_has_column(reader, "crew") }
 
   var entries = List<Entry>(), seen = SeenNames {}
+  var crews = List<Name>(), seen_crews = SeenCrews {}
   while reader.next() {
     invariant has_no_look_alikes(entries)
     invariant every entry in entries { seen.has(entry.load, entry.tag) }
@@ -103,9 +125,20 @@ fn read_rows(text: Str) -> List<Entry> {
     row = reader.decode<Row>(csv.RecordOptions { trim_cells: true })
     seen.add(row.load, row.log, line)
     entries.push(Entry { load: row.load, tag: row.log, timber: row.timber(line) })
+    if needs_crews {
+      crew = reader.decode<CrewCell>().crew
+      seen_crews.add(crew, line)
+      crews.push(crew)
+    }
   }
 
-  entries
+  Columns { entries, crews }
+}
+
+fn check_has_column(reader: csv.Reader, column: Str) {
+  if not reader.names.has(column) {
+    fail BadLine { line: reader.line, problem: "there's no column named {column}" }
+  }
 }
 
 data Sighting { name: Name, line: Int }
@@ -146,6 +179,16 @@ fn SeenNames.add(edit self, load: Name, tag: Name, line: Int) {
   }
 
   seen.tags[key] = Sighting { name: tag, line }
+}
+
+// The crews so far, by their look-alike keys.
+data SeenCrews { crews: Map<Text, Sighting> = Map() }
+
+fn SeenCrews.add(edit self, crew: Name, line: Int) {
+  edit first = @crews.get_or_insert_by(crew.look_alike_key(), () => Sighting { name: crew, line })
+  if first.name != crew {
+    fail BadLine { line, problem: "crew {crew} looks like crew {first.name} on line {first.line}" }
+  }
 }
 
 // Two stray quotes, such as ditto marks, make one cell of all that lies between them. That's valid

@@ -286,3 +286,68 @@ test "a damaged tally is read or refused, without a panic" (position: u8, new_ch
   if new_char is some(char) { bytes[at] = char } else { bytes.truncate(at) }
   _ = problem_in(bytes.utf8_lossy())
 }
+
+const crew_header = "crew,load,log,length_cm,butt_mm,top_mm,defects\n"
+
+fn crew_problem_in(text: Str) -> Text {
+  _ = parse_with_crews(text) catch e { return "{e.line}: {e.problem}" }
+  "none"
+}
+
+test "each log keeps its own crew, however that was typed" (harvest: Harvest, disguise: Disguise) {
+  entries = entries_of(harvest)
+  crews = ["José 1", "Ng, Li", "007"]
+  var text = "{header.trim()}, crew\n"
+  for at, row in csv_of(entries).lines()[1..] {
+    text.add("{row},{disguise.cell(crews[at % 3])}\n,,\n")
+  }
+
+  expect parse_with_crews(text) == List.filled_by(entries.size, at => CrewEntry {
+    crew: named(crews[at % 3]),
+    entry: entries[at],
+  })
+}
+
+test "a missing, blank or look-alike crew matters only when crews are needed" {
+  (text, problem) = each(
+    (header, "1: there's no column named crew"),
+    ("{header}A,1,410,300,260,", "1: there's no column named crew"),
+    ("{crew_header},A,1,410,300,260,", "2: crew: can't be blank"),
+    ("{crew_header}\n\u{a0}\u{200b},A,1,410,300,260,", "3: crew: can't be blank"),
+    (
+      "{crew_header}Gang 7,A,1,410,300,260,\nWest,A,2,410,300,260,\ngang 07,B,1,410,300,260,",
+      "4: crew gang 07 looks like crew Gang 7 on line 2",
+    ),
+  )
+  expect crew_problem_in(text) == problem
+  expect problem_in(text) == "none"
+}
+
+test "crews are refused just when they look alike" (first: Spelling, second: Spelling) {
+  for stem in stems {
+    for other_stem in stems {
+      (one, other) = (first.of(stem), second.of(other_stem))
+      expect crew_problem_in("{crew_header}{one},A,1,410,300,260,\n{other},B,1,410,300,260,")
+        == if stem == other_stem and one != other {
+          "3: crew {other} looks like crew {one} on line 2"
+        } else {
+          "none"
+        }
+    }
+  }
+}
+
+test "every other rule of the tally holds when crews are read, and across crews" {
+  rows = each(
+    "East,T1,7,410,300,260,",
+    "East,T1,07,410,300,260,",
+    "East,t1,8,410,300,260,",
+    "East,T1,8,410,300,260,core 0-411cm 5mm",
+    "East,,,,,,",
+    "core 0-10cm 5mm,T1,8,410,300,260,",
+    "\",T1,8,410,300,260,\n\",T1,9,410,300,260,",
+  )
+  text = "{crew_header}West,T1,7,410,300,260,\n{rows}"
+  expect problem_in(text).starts_with("3: ")
+  expect crew_problem_in(text) == problem_in(text)
+}
