@@ -1,0 +1,47 @@
+// Decides whether one log is paid, held or rejected.
+import ./handbook { Handbook, Percent }
+import ./logs { Timber, Volume }
+import ./rates { Grade, Rates }
+import ./scaling { Verdict, scale }
+import ./sections { divide }
+
+pub table Hold | label: Str {
+  taper        | "taper"
+  no_grade     | "no grade"
+}
+
+// A grade is given by its position in the rates.
+pub type Outcome =
+  | paid(grade: Size, volume: Volume)
+  | held(reason: Hold, volume: Volume)
+  | rejected(reason: Verdict)
+
+// What a grade's minimums apply to.
+data Quality { diameter_mm: Int, length_cm: Int, sound_percent: Percent }
+
+pub fn judge(book: Handbook, rates: Rates, timber: Timber) -> Outcome {
+  scaled = scale(book, timber)
+  if scaled.verdict is not :accepted { return :rejected(scaled.verdict) }
+  if tapers_too_fast(timber, rates) { return :held(:taper, scaled.paid) }
+
+  // The percentage is rounded down to a minimum's places, so it compares as the exact share does.
+  quality = Quality {
+    diameter_mm: min(timber.butt, timber.top),
+    length_cm: timber.length - divide(book, timber).trim,
+    sound_percent: scaled.sound_percent else Percent(100),
+  }
+
+  grade =
+    rates.grades.find_where(each => quality.meets(each)) else return :held(:no_grade, scaled.paid)
+  :paid(grade, scaled.paid)
+}
+
+fn tapers_too_fast(timber: Timber, rates: Rates) -> Bool {
+  (timber.butt - timber.top).abs() * 100 > i128(rates.max_taper_mm_per_m) * timber.length
+}
+
+fn Quality.meets(self, grade: Grade) -> Bool {
+  @diameter_mm >= grade.min_diameter_mm
+    and @length_cm >= grade.min_length_cm
+    and @sound_percent >= grade.min_sound_percent
+}
