@@ -1,7 +1,7 @@
 // Generated tallies. A generated Timber's defects mostly miss the log, so these are fitted to it.
 import ./logs { Angle, Bearing, Defect, Shape, Timber }
 import ./samples { named }
-import ./tally { Entry }
+import ./tally { CrewEntry, Entry }
 
 // With only three loads, a load's rows are often apart.
 pub type Truck = red | green | blue
@@ -51,6 +51,22 @@ pub fn entries_of(harvest: [Felled]) -> List<Entry> {
   }
 
   entries
+}
+
+pub type Crew = west | east | north
+pub type CrewHarvest = List<(Crew, Felled)> where it.size <= 30
+
+// Two unrelated ends would nearly always be held for their taper, so most logs get closer ones.
+pub fn crew_entries_of(harvest: [(Crew, Felled)]) -> List<CrewEntry> {
+  felled = harvest.map(((_, log)) => {
+    if log.top % 4 == 0 { log } else { Felled { ..log, top: min(log.butt + log.top % 40, 900) } }
+  })
+
+  entries = entries_of(felled)
+  List.filled_by(entries.size, at => CrewEntry {
+    crew: named(harvest[at].0.name),
+    entry: entries[at],
+  })
 }
 
 pub fn defect_text(defect: Defect) -> Text {
