@@ -1,4 +1,4 @@
-// logvol COMMAND HANDBOOK TALLY
+// logvol COMMAND HANDBOOK TALLY ...
 //
 // Reads a handbook and a tally of logs, and prints one report. It changes no file.
 import cli
@@ -9,7 +9,9 @@ import ./comparison
 import ./handbook { Handbook }
 import ./load_report
 import ./names { Name }
-import ./tally { Entry }
+import ./rates { Rates }
+import ./statements
+import ./tally { BadLine, Entry }
 import ./tickets
 
 // Measures logs by a handbook.
@@ -18,6 +20,7 @@ type Command =
   | explain(handbook: cli.File, tally: cli.File, load: Name, log: Name)  // show one log's sections
   | compare(handbook: cli.File, tally: cli.File)  // set each load beside the old routine's total
   | chart(handbook: cli.File, tally: cli.File, chart.Classes)  // chart the difference by log size
+  | pay(handbook: cli.File, tally: cli.File, rates: cli.File)  // price each crew's logs by grade
 
 Command is cli.Cli
 
@@ -28,9 +31,16 @@ fn read_handbook(file: cli.File) -> Handbook {
   Handbook.parse(source) catch e { fail BadInput { message: "{file.text()}: {e}" } }
 }
 
-fn read_tally(file: cli.File) -> List<Entry> {
+fn read_rates(file: cli.File) -> Rates {
+  source = io.read(file.path()) catch e { fail BadInput { message: e.unquoted() } }
+  Rates.parse(source) catch e { fail BadInput { message: "{file.text()}: {e.problem}" } }
+}
+
+fn read_tally(file: cli.File) -> List<Entry> { read_tally_by(file, tally.parse) }
+
+fn read_tally_by<T: Owned>(file: cli.File, parse: fn(Str) -> T fails BadLine) -> T {
   text = io.read_text(file.path()) catch e { fail BadInput { message: e.unquoted() } }
-  tally.parse(text) catch e {
+  parse(text) catch e {
     fail BadInput { message: "{file.text()}, line {e.line}: {e.problem}" }
   }
 }
@@ -48,6 +58,11 @@ fn report_for(command: Command) -> Text {
       load_report.report(comparison.compare(read_handbook(book), read_tally(logs)))
     :chart(book, logs, classes) =>
       chart.draw(comparison.compare(read_handbook(book), read_tally(logs)), classes)
+    :pay(book, logs, prices) => statements.statements(
+      read_handbook(book),
+      read_rates(prices),
+      read_tally_by(logs, tally.parse_with_crews),
+    )
   }
 }
 

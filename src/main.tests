@@ -1,14 +1,18 @@
 // These tests run the real main on a simulated machine.
 import server/scenarios { CommandResult, run_command, start_command, write_file }
-import ./samples { handbook_json, tally_csv }
+import ./samples { handbook_json, rates_json, tally_csv }
 
 fn with_tool(scene: fn()) {
-  files = [("book.json", handbook_json), ("tally.csv", tally_csv)]
+  files = [("book.json", handbook_json), ("tally.csv", tally_csv), ("rates.json", rates_json)]
   scenarios.run(main, autostart: false, files: files.map(x => (x.0, x.1.bytes)), scene)
 }
 
 fn write_tally(rows: Str) {
   write_file("tally.csv", "load,log,length_cm,butt_mm,top_mm,defects\n{rows}\n")
+}
+
+fn write_crew_tally(rows: Str) {
+  write_file("tally.csv", "crew,load,log,length_cm,butt_mm,top_mm,defects\n{rows}\n")
 }
 
 fn refusal(message: Str) -> CommandResult {
@@ -338,5 +342,185 @@ test "a reader that goes away ends the tool with 141" with scenarios {
     process = start_command("measure book.json tally.csv")
     process.close_output()
     expect process.wait_for_exit(1m) == 141
+  })
+}
+
+const pay_command = "pay book.json tally.csv rates.json"
+
+test "pay prints a statement for each crew" with scenarios {
+  rows = """
+    West,T2,1,610,255,211,
+    East,T1,1,552,352,292,core 0-247cm 133mm
+    West,T1,2,1155,419,297,
+    East,T2,2,610,3000,250,
+    East,T2,3,430,185,143,
+    West,T2,4,794,383,281,
+     West ,T2,5,610,400,340,
+    West,T1,3,310,400,300,wedge 0-145cm 0-360deg
+    East,T1,4,15,300,200,
+    East,T1,5,310,100,79,
+    """
+  expected = """
+    Crew West
+    Load   Grade  Logs  Paid m³  Price  Amount
+    T2     Saw       2   1.3330  18.50   24.66
+    T2     Pulp      1   0.2592   9.25    2.40
+    T1     Saw       1   1.1649  18.50   21.55
+    Total            4   2.7571          48.61
+    Rejected: log 3 of load T1, too defective
+
+    Crew East
+    Load   Grade  Logs  Paid m³  Price  Amount
+    T2     Pulp      1   0.0894   9.25    0.83
+    T1     Saw       1   0.4086  18.50    7.56
+    Total            2   0.4980           8.39
+    Held: log 2 of load T2, taper, 17.1053 m³
+    Rejected: log 4 of load T1, too short
+    Held: log 5 of load T1, no grade, 0.0193 m³
+
+    To pay: 57.00 for 3.2551 m³, from 6 logs
+    Held: 17.1246 m³, from 2 logs
+    Rejected: 2 logs
+
+    """
+  with_tool(() => {
+    write_crew_tally(rows)
+    expect run_command(pay_command) == CommandResult { stdout: expected }
+  })
+}
+
+test "pay grades and holds logs exactly at the limits" with scenarios {
+  rows = """
+    West,A,1,410,290,250,wedge 0-410cm 0-90deg
+    West,B,1,409,290,250,
+    West,C,1,410,249,290,
+    West,D,1,410,290,250,wedge 0-410cm 0-90deg; core 0-1cm 1mm
+    West,E,1,500,450,250,
+    West,F,1,500,250,451,
+    West,G,1,500,120,79,
+    """
+  expected = """
+    Crew West
+    Load   Grade  Logs  Paid m³  Price  Amount
+    A      Saw       1   0.1722  18.50    3.19
+    B      Pulp      1   0.2251   9.25    2.08
+    C      Pulp      1   0.2263   9.25    2.09
+    D      Pulp      1   0.1722   9.25    1.59
+    E      Saw       1   0.4953  18.50    9.16
+    Total            5   1.2911          18.11
+    Held: log 1 of load F, taper, 0.4846 m³
+    Held: log 1 of load G, no grade, 0.0394 m³
+
+    To pay: 18.11 for 1.2911 m³, from 5 logs
+    Held: 0.5240 m³, from 2 logs
+    Rejected: 0 logs
+
+    """
+  with_tool(() => {
+    write_crew_tally(rows)
+    expect run_command(pay_command) == CommandResult { stdout: expected }
+  })
+}
+
+test "pay rounds each row once, and lists a crew with nothing paid" with scenarios {
+  rows = """
+    West,A,1,310,200,180,
+    West,A,2,310,210,190,
+    West,A,3,310,232,200,
+    East,A,4,19,300,300,
+    """
+  expected = """
+    Crew West
+    Load   Grade  Logs  Paid m³  Price  Amount
+    A      Any       3   0.2913  50.00   14.57
+    Total            3   0.2913          14.57
+
+    Crew East
+    Load   Grade  Logs  Paid m³  Price  Amount
+    Total            0   0.0000           0.00
+    Rejected: log 4 of load A, too short
+
+    To pay: 14.57 for 0.2913 m³, from 3 logs
+    Held: 0.0000 m³, from 0 logs
+    Rejected: 1 log
+
+    """
+  with_tool(() => {
+    write_crew_tally(rows)
+    write_file("rates.json", `{"max_taper_mm_per_m": 40, "grades": [{"name": "Any", "price": 50}]}`)
+    expect run_command(pay_command) == CommandResult { stdout: expected }
+  })
+}
+
+test "pay prints its closing lines for a tally with no logs" with scenarios {
+  expected = """
+    To pay: 0.00 for 0.0000 m³, from 0 logs
+    Held: 0.0000 m³, from 0 logs
+    Rejected: 0 logs
+
+    """
+  with_tool(() => {
+    write_crew_tally("")
+    expect run_command(pay_command) == CommandResult { stdout: expected }
+  })
+}
+
+test "pay names a bad file, and prints nothing" with scenarios {
+  with_tool(() => {
+    expect run_command(pay_command) == refusal("tally.csv, line 1: there's no column named crew")
+
+    write_crew_tally("Gang 7,T1,1,410,290,250,\ngang 07,T2,1,410,290,250,")
+    expect run_command(pay_command)
+      == refusal("tally.csv, line 3: crew gang 07 looks like crew Gang 7 on line 2")
+
+    write_crew_tally("West,T1,7,410,290,250,\nEast,T1,07,410,290,250,")
+    expect run_command(pay_command)
+      == refusal("tally.csv, line 3: log 07 of load T1 looks like log 7 on line 2")
+
+    write_crew_tally("West,T1,1,410,290,250,")
+    expect run_command("pay book.json tally.csv x") == refusal("x: no such file or folder")
+    expect run_command("pay book.json tally.csv").exit_code == 2
+
+    write_file(
+      "rates.json",
+      `{"max_taper_mm_per_m": 40, "grades": [{"name": "Pulp", "price": 9.25, "min_diameter_mm": 80},`
+        + `{"name": "Saw", "price": 18.5, "min_diameter_mm": 250, "min_length_cm": 400,`
+        + `"min_sound_percent": 75}]}`,
+    )
+    expect run_command(pay_command)
+      == refusal("rates.json: no log can reach grade Saw, since grade Pulp takes it first")
+  })
+}
+
+test "names in a statement can't send escapes to the terminal" with scenarios {
+  with_tool(() => {
+    names = "\x1b[2J,\x1b[2J,\x1b[2J"
+    write_crew_tally("{names}1,410,300,300,\n{names}2,410,3000,300,\n{names}3,15,300,300,")
+    write_file("rates.json", rates_json.replace("Saw", `\u001b[2J`))
+    run = run_command(pay_command)
+    expect run.exit_code == 0 and not run.stdout.contains("\x1b")
+  })
+}
+
+test "measure still ignores crews, even blank or look-alike ones" with scenarios {
+  rows = """
+    West,T1,1,410,290,250,
+    west,T1,2,610,3000,250,
+    ,T1,3,410,290,250,
+    """
+  expected = """
+    Load T1
+    Log    Length cm  Gross m³  Defects m³    Sound  Paid m³
+    1            410    0.2297      0.0000  100.00%   0.2297
+    2            610   17.1053      0.0000  100.00%  17.1053
+    3            410    0.2297      0.0000  100.00%   0.2297
+    Total              17.5647      0.0000           17.5647
+
+    To pay: 17.5647 m³, from 3 logs
+
+    """
+  with_tool(() => {
+    write_crew_tally(rows)
+    expect run_command("measure book.json tally.csv") == CommandResult { stdout: expected }
   })
 }
