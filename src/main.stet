@@ -20,9 +20,15 @@ type Command =
   | explain(handbook: cli.File, tally: cli.File, load: Name, log: Name)  // show one log's sections
   | compare(handbook: cli.File, tally: cli.File)  // set each load beside the old routine's total
   | chart(handbook: cli.File, tally: cli.File, chart.Classes)  // chart the difference by log size
-  | pay(handbook: cli.File, tally: cli.File, rates: cli.File)  // price each crew's logs by grade
+  | pay(handbook: cli.File, tally: cli.File, rates: cli.File, Layout)  // price each crew's logs
 
 Command is cli.Cli
+
+data Layout {
+  csv: Bool,  // print only each crew's totals, as CSV
+}
+
+Layout is cli.Cli
 
 type BadInput { message: Text }
 
@@ -58,11 +64,16 @@ fn report_for(command: Command) -> Text {
       load_report.report(comparison.compare(read_handbook(book), read_tally(logs)))
     :chart(book, logs, classes) =>
       chart.draw(comparison.compare(read_handbook(book), read_tally(logs)), classes)
-    :pay(book, logs, prices) => statements.statements(
-      read_handbook(book),
-      read_rates(prices),
-      read_tally_by(logs, tally.parse_with_crews),
-    )
+    :pay(book, logs, prices, layout) => {
+      rules = read_handbook(book)
+      entries = read_tally_by(logs, tally.parse_with_crews)
+      grades = read_rates(prices)
+      if layout.csv {
+        statements.summary_csv(rules, grades, entries)
+      } else {
+        statements.statements(rules, grades, entries)
+      }
+    }
   }
 }
 

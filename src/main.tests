@@ -389,6 +389,33 @@ test "pay prints a statement for each crew" with scenarios {
   })
 }
 
+test "pay --csv prints a row for each crew" with scenarios {
+  rows = """
+    West,T2,1,610,255,211,
+    "Ng, Li",T1,1,552,352,292,core 0-247cm 133mm
+    West,T1,2,1155,419,297,
+    "Ng, Li",T2,2,610,3000,250,
+    "Ng, Li",T2,3,430,185,143,
+    West,T2,4,794,383,281,
+     West ,T2,5,610,400,340,
+    West,T1,3,310,400,300,wedge 0-145cm 0-360deg
+    "Ng, Li",T1,4,15,300,200,
+    "Ng, Li",T1,5,310,100,79,
+    North,T3,1,310,300,300,wedge 0-310cm 0-181deg
+    """
+  expected = """
+    crew,paid_logs,paid_m3,amount,held_logs,held_m3,rejected_logs
+    West,4,2.7571,48.61,0,0.0000,1
+    "Ng, Li",2,0.4980,8.39,2,17.1246,1
+    North,0,0.0000,0.00,0,0.0000,1
+
+    """
+  with_tool(() => {
+    write_crew_tally(rows)
+    expect run_command("{pay_command} --csv") == CommandResult { stdout: expected }
+  })
+}
+
 test "pay grades and holds logs exactly at the limits" with scenarios {
   rows = """
     West,A,1,410,290,250,wedge 0-410cm 0-90deg
@@ -497,7 +524,7 @@ test "names in a statement can't send escapes to the terminal" with scenarios {
     names = "\x1b[2J,\x1b[2J,\x1b[2J"
     write_crew_tally("{names}1,410,300,300,\n{names}2,410,3000,300,\n{names}3,15,300,300,")
     write_file("rates.json", rates_json.replace("Saw", `\u001b[2J`))
-    run = run_command(pay_command)
+    run = run_command(each(pay_command, "{pay_command} --csv"))
     expect run.exit_code == 0 and not run.stdout.contains("\x1b")
   })
 }

@@ -1,4 +1,5 @@
 // The statements that say what each crew is owed in money.
+import csv
 import printf
 import unicode { Align }
 import ./handbook { Handbook }
@@ -22,6 +23,27 @@ pub fn statements(book: Handbook, rates: Rates, logs: [CrewEntry]) -> Text uses 
   text.add("Held: {totals.held} m³, from {count(totals.held_logs)}\n")
   text.add("Rejected: {count(totals.rejected_logs)}\n")
   text
+}
+
+pub fn summary_csv(book: Handbook, rates: Rates, logs: [CrewEntry]) -> Text uses nothing {
+  var writer = csv.Writer.for_programs(',', line_ending: :lf)
+  writer.write_row([
+    "crew", "paid_logs", "paid_m3", "amount", "held_logs", "held_m3", "rejected_logs",
+  ])
+  for crew, account in settle(book, rates, logs).accounts {
+    totals = account.totals
+    writer.write_row([
+      printable(crew),
+      "{totals.paid_logs}",
+      "{totals.paid}",
+      money(totals.amount),
+      "{totals.held_logs}",
+      "{totals.held}",
+      "{totals.rejected_logs}",
+    ])
+  }
+
+  writer.take_text()
 }
 
 // Numbers the loads in the order that they first appear in the whole tally.

@@ -5,6 +5,7 @@ import ./rates { Grade, Money, Price }
 import ./samples { book, named }
 import ./scaling { scale }
 import ./sections { divide }
+import ./tally { Entry }
 
 test "money has two places, however small or large it is" {
   expect [0, 5, 1250].map(cents => money(cents)) == ["0.00", "0.05", "12.50"]
@@ -99,4 +100,26 @@ test "the statements match a plain model" (harvest: CrewHarvest, prices: [Price;
   (rates, logs) = (rates_at(prices), crew_entries_of(harvest))
   expect statements(book, rates, logs).lines().map(line => line.words().list().join(" "))
     == model_lines(rates, logs)
+}
+
+test "a crew's CSV row has the totals of its statement" (harvest: CrewHarvest, prices: [Price; 3]) {
+  (rates, logs) = (rates_at(prices), crew_entries_of(harvest))
+  rows = csv.rows(summary_csv(book, rates, logs), ',')
+  expect rows[1..].map(row => "Crew {row[0]}")
+    == model_lines(rates, logs).filter(line => line.starts_with("Crew"))
+
+  for row in rows[1..] {
+    expect model_lines(rates, logs.filter(log => log.crew == named(row[0]))).last_items(3) == [
+      "To pay: {row[3]} for {row[2]} m³, from {row[1]} {if row[1] == "1" { "log" } else { "logs" }}",
+      "Held: {row[5]} m³, from {row[4]} {if row[4] == "1" { "log" } else { "logs" }}",
+      "Rejected: {row[6]} {if row[6] == "1" { "log" } else { "logs" }}",
+    ]
+  }
+}
+
+test "a crew's name reads back from the CSV" {
+  name = each("Ng, Li", `The "A" team`, "-7", "007", "Müller; Sohn")
+  entry = Entry { load: named("A"), tag: named("1"), timber: Timber { length: 9, butt: 9, top: 9 } }
+  text = summary_csv(book, rates_at([1, 1, 1]), [CrewEntry { crew: named(name), entry }])
+  expect csv.rows(text, ',')[1] == [name, "0", "0.0000", "0.00", "0", "0.0000", "1"]
 }
