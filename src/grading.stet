@@ -2,7 +2,7 @@
 import ./handbook { Handbook, Percent }
 import ./logs { Timber, Volume }
 import ./rates { Grade, Rates }
-import ./scaling { Verdict, scale }
+import ./scaling { Scale, Verdict, scale }
 import ./sections { divide }
 
 pub table Hold | label: Str {
@@ -20,6 +20,22 @@ pub type Outcome =
 data Quality { diameter_mm: Int, length_cm: Int, sound_percent: Percent }
 
 pub fn judge(book: Handbook, rates: Rates, timber: Timber) -> Outcome {
+  // **The first rule that applies decides,** and a paid or held log has the volume that's measured.
+  spec measured = scale(book, timber)
+  claim (result is :rejected(_)) == (measured.verdict is not :accepted)
+  claim match result {
+    :rejected(reason) => reason == measured.verdict
+    :held(:taper, volume) => volume == measured.paid and not is_within_taper(rates, timber)
+    :held(:no_grade, volume) => volume == measured.paid
+      and is_within_taper(rates, timber)
+      and every grade in rates.grades { not qualifies(book, timber, measured, grade) }
+    :paid(at, volume) => volume == measured.paid
+      and is_within_taper(rates, timber)
+      and at < rates.grades.size
+      and qualifies(book, timber, measured, rates.grades[at])
+      and every earlier in rates.grades[..at] { not qualifies(book, timber, measured, earlier) }
+  }
+
   scaled = scale(book, timber)
   if scaled.verdict is not :accepted { return :rejected(scaled.verdict) }
   if tapers_too_fast(timber, rates) { return :held(:taper, scaled.paid) }
@@ -34,6 +50,19 @@ pub fn judge(book: Handbook, rates: Rates, timber: Timber) -> Outcome {
   grade =
     rates.grades.find_where(each => quality.meets(each)) else return :held(:no_grade, scaled.paid)
   :paid(grade, scaled.paid)
+}
+
+spec fn is_within_taper(rates: Rates, timber: Timber) -> Bool {
+  allowed = rates.max_taper_mm_per_m * timber.length
+  -allowed <= 100 * (timber.butt - timber.top) <= allowed
+}
+
+spec fn qualifies(book: Handbook, timber: Timber, measured: Scale, grade: Grade) -> Bool {
+  timber.butt >= grade.min_diameter_mm
+    and timber.top >= grade.min_diameter_mm
+    and divide(book, timber).sections.sum(section => section.to - section.from)
+      >= grade.min_length_cm
+    and if measured.sound_percent is some(share) { share >= grade.min_sound_percent } else { true }
 }
 
 fn tapers_too_fast(timber: Timber, rates: Rates) -> Bool {

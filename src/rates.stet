@@ -23,6 +23,10 @@ Rates is Json
 pub data BadRates { problem: Text }
 
 pub fn Rates.parse(source: [u8]) -> Rates {
+  claim if succeeds {
+    result.grades.size > 0 and has_no_look_alikes(result.grades) and has_none_hidden(result.grades)
+  }
+
   rates = json.decode_strict<Rates>(source) catch e { fail BadRates { problem: "{e}" } }
   if rates.grades.is_empty() { fail BadRates { problem: "there are no grades" } }
   check_names(rates.grades)
@@ -30,9 +34,33 @@ pub fn Rates.parse(source: [u8]) -> Rates {
   rates
 }
 
+spec fn has_no_look_alikes(grades: [Grade]) -> Bool {
+  every later in 0..grades.size {
+    every earlier in grades[..later] {
+      earlier.name.look_alike_key() != grades[later].name.look_alike_key()
+    }
+  }
+}
+
+// Each grade asks for less than each earlier one, in at least one way.
+spec fn has_none_hidden(grades: [Grade]) -> Bool {
+  every later in 0..grades.size {
+    every earlier in grades[..later] {
+      grades[later].min_diameter_mm < earlier.min_diameter_mm
+        or grades[later].min_length_cm < earlier.min_length_cm
+        or grades[later].min_sound_percent < earlier.min_sound_percent
+    }
+  }
+}
+
 fn check_names(grades: [Grade]) {
+  claim if succeeds { has_no_look_alikes(grades) }
+
   var seen = Map<Text, Name>()
-  for grade in grades {
+  for at, grade in grades {
+    invariant has_no_look_alikes(grades[..at])
+    invariant every done in grades[..at] { seen.has(done.name.look_alike_key()) }
+
     key = grade.name.look_alike_key()
     if seen.get(key) is some(first) {
       clash = if first == grade.name { "has the same name as" } else { "looks like" }
@@ -44,6 +72,8 @@ fn check_names(grades: [Grade]) {
 }
 
 fn check_reachable(grades: [Grade]) {
+  claim succeeds == has_none_hidden(grades)
+
   for at, grade in grades {
     if grades[..at].first_where(earlier => grade.asks_as_much_as(earlier)) is some(earlier) {
       fail BadRates {

@@ -86,6 +86,13 @@ pub fn scale(book: Handbook, timber: Timber) -> Scale {
     == (usable * 10_000 < book.min_sound_percent.units * whole_parts)
   claim (result.verdict is :too_short) == (timber.length < book.trim_cm + book.length_step_cm)
 
+  // The percentage reaches a grade's minimum just when the exact share does.
+  claim if result.sound_percent is some(percent) {
+    percent.units * whole_parts <= usable * 10_000 < (percent.units + 1) * whole_parts
+  } else {
+    whole_parts == 0
+  }
+
   claim is_nearest_volume(result.gross, whole, 1) and is_nearest_volume(result.sound, usable, unit)
   claim result.paid == if result.verdict is :accepted { result.sound } else { 0 }
 

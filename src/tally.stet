@@ -51,6 +51,10 @@ pub fn parse(text: Str) -> List<Entry> {
 }
 
 pub fn parse_with_crews(text: Str) -> List<CrewEntry> {
+  // No log is there twice, even under different crews, and crews that look alike are one crew.
+  claim if succeeds { has_no_look_alikes(result.map(log => log.entry)) }
+  claim if succeeds { are_spelled_one_way(result.map(log => log.crew)) }
+
   Columns { entries, crews } = take read_columns(text, needs_crews: true)
   var logs = List<CrewEntry>()
   for at, entry in take entries { logs.push(CrewEntry { crew: crews[at], entry }) }
@@ -59,7 +63,11 @@ pub fn parse_with_crews(text: Str) -> List<CrewEntry> {
 
 // One bad row refuses the whole tally, since a total that left it out would look complete.
 fn read_columns(text: Str, needs_crews: Bool) -> Columns {
-  claim if succeeds { has_no_look_alikes(result.entries) }
+  claim if succeeds {
+    has_no_look_alikes(result.entries) and are_spelled_one_way(result.crews)
+  }
+
+  claim if succeeds and needs_crews { result.crews.size == result.entries.size }
 
   read_rows(clear_blank_rows(text), needs_crews) catch failure {
     fail match failure {
@@ -83,6 +91,14 @@ spec fn are_told_apart(load: Name, tag: Name, other_load: Name, other_tag: Name)
     or (load == other_load and tag.look_alike_key() != other_tag.look_alike_key())
 }
 
+spec fn are_spelled_one_way(names: [Name]) -> Bool {
+  every name in names {
+    every other in names {
+      name == other or name.look_alike_key() != other.look_alike_key()
+    }
+  }
+}
+
 // A named reader skips only empty lines, so this turns each blank row into those. Every other row
 // keeps its line number.
 fn clear_blank_rows(text: Str) -> Text {
@@ -104,7 +120,11 @@ fn clear_blank_rows(text: Str) -> Text {
 }
 
 fn read_rows(text: Str, needs_crews: Bool) -> Columns {
-  claim if succeeds { has_no_look_alikes(result.entries) }
+  claim if succeeds {
+    has_no_look_alikes(result.entries) and are_spelled_one_way(result.crews)
+  }
+
+  claim if succeeds and needs_crews { result.crews.size == result.entries.size }
 
   var reader = csv.named_reader(text, ',')
   columns = csv.column_names<Row>()
@@ -118,6 +138,7 @@ fn read_rows(text: Str, needs_crews: Bool) -> Columns {
   while reader.next() {
     invariant has_no_look_alikes(entries)
     invariant every entry in entries { seen.has(entry.load, entry.tag) }
+    invariant every crew in crews { seen_crews.has(crew) }
 
     line = reader.line
     check_is_one_row(reader.row, reader.names.size, line)
@@ -184,7 +205,16 @@ fn SeenNames.add(edit self, load: Name, tag: Name, line: Int) {
 // The crews so far, by their look-alike keys.
 data SeenCrews { crews: Map<Text, Sighting> = Map() }
 
+spec fn SeenCrews.has(self, crew: Name) -> Bool {
+  @crews.get(crew.look_alike_key()) is some(first) and first.name == crew
+}
+
 fn SeenCrews.add(edit self, crew: Name, line: Int) {
+  claim if succeeds { @has(crew) }
+  claim every other: Name {
+    if (old self).has(other) { @has(other) }
+  }
+
   edit first = @crews.get_or_insert_by(crew.look_alike_key(), () => Sighting { name: crew, line })
   if first.name != crew {
     fail BadLine { line, problem: "crew {crew} looks like crew {first.name} on line {first.line}" }
