@@ -1,10 +1,14 @@
 // Adds up what each crew is owed in money.
+part payroll_proofs
+
 import ./grading { Outcome, judge }
 import ./handbook { Handbook }
 import ./logs { Volume }
 import ./names { Name }
+import ./pay { Measured }
 import ./rates { Price, Rates }
-import ./tally { CrewEntry }
+import ./scaling { scale }
+import ./tally { CrewEntry, Entry }
 
 // A million of the largest logs at the highest price would overflow a Decimal.
 pub type Cents = i128
@@ -33,60 +37,142 @@ pub data Payroll { accounts: Map<Name, Account>, totals: Totals }
 const volume_units_per_m3 = 10_000
 
 pub fn Row.amount(self) -> Cents {
+  // **Within half a cent,** and a half goes up.
+  spec gained = result * 10_000 - @volume.units * @price.units
+  claim -5000 <= gained <= 5000 and (gained != -5000 or @volume < 0)
+
   i128(@volume.units).mul_div(@price.units, volume_units_per_m3, :half_up) else never
 }
 
 pub fn settle(book: Handbook, rates: Rates, logs: [CrewEntry]) -> Payroll uses nothing {
+  claim result.totals.paid_logs + result.totals.held_logs + result.totals.rejected_logs == logs.size
+
+  payroll_of(rates, grade_all(book, rates, logs))
+}
+
+fn grade_all(book: Handbook, rates: Rates, logs: [CrewEntry]) -> List<Graded> {
+  // Every log is judged once, on its own.
+  claim result.size == logs.size
+  claim every at, graded in result {
+    identical(graded.log, logs[at]) and graded.outcome == judge(book, rates, logs[at].entry.timber)
+  }
+
+  claim every at, graded in result {
+    paid_units(graded) + held_units(graded) == scale(book, logs[at].entry.timber).paid.units
+  }
+
   var graded = List<Graded>()
   for log in logs {
     graded.push(Graded { log, outcome: judge(book, rates, log.entry.timber) })
   }
 
-  var accounts = Map<Name, Account>(), totals = Totals {}
-  for crew, own in take graded.group_by(each => each.log.crew) {
-    account = account_for(rates, own)
-    totals = totals.plus(account.totals)
-    accounts[crew] = account
+  graded
+}
+
+fn payroll_of(rates: Rates, take logs: List<Graded>) -> Payroll {
+  // **Each log counts once,** under its own crew.
+  claim every graded in old logs { result.accounts.has(graded.log.crew) }
+  claim every crew, account in result.accounts {
+    own = (old logs).filter(graded => graded.log.crew == crew)
+    own.size > 0 and is_account_of(account, rates, own)
   }
 
-  Payroll { accounts, totals }
+  claim is_total_of(result.totals, old logs)
+
+  // **The crews' amounts add up to the total.**
+  claim result.totals.amount == result.accounts.values().sum(account => account.totals.amount)
+
+  var accounts = Map<Name, Account>(), amount: Cents = 0
+  for crew, own in take logs.group_by(graded => graded.log.crew) {
+    accounts[crew] = account_for(rates, own)
+  }
+
+  for _, account in accounts { amount += account.totals.amount }
+  Payroll { accounts, totals: Totals.of(logs, amount) }
+}
+
+spec fn paid_units(graded: Graded) -> Int {
+  if graded.outcome is :paid(_, volume) { volume.units } else { 0 }
+}
+
+spec fn held_units(graded: Graded) -> Int {
+  if graded.outcome is :held(_, volume) { volume.units } else { 0 }
+}
+
+spec fn is_total_of(totals: Totals, logs: [Graded]) -> Bool {
+  totals.paid_logs == logs.count(graded => graded.outcome is :paid(_, _))
+    and totals.held_logs == logs.count(graded => graded.outcome is :held(_, _))
+    and totals.rejected_logs == logs.count(graded => graded.outcome is :rejected(_))
+    and totals.paid.units == logs.sum(graded => paid_units(graded))
+    and totals.held.units == logs.sum(graded => held_units(graded))
+}
+
+spec fn is_in(graded: Graded, lot: Lot) -> Bool {
+  graded.outcome is :paid(grade, _) and grade == lot.grade and graded.log.entry.load == lot.load
+}
+
+// A lot has a row just if it has logs, and the row has just those, at their grade's price.
+spec fn is_row_of(found: Row?, rates: Rates, logs: [Graded], lot: Lot) -> Bool {
+  count = logs.sum(graded => if is_in(graded, lot) { 1 } else { 0 })
+  units = logs.sum(graded => if is_in(graded, lot) { paid_units(graded) } else { 0 })
+  row = found else return count == 0 and units == 0
+  count > 0
+    and row.logs == count
+    and row.volume.units == units
+    and rates.grades.get(lot.grade)?.price == row.price
+}
+
+spec fn is_account_of(account: Account, rates: Rates, own: [Graded]) -> Bool {
+  (every lot: Lot { is_row_of(account.rows.get(lot), rates, own, lot) })
+    and identical(account.unpaid, own.filter(graded => graded.outcome is not :paid(_, _)))
+    and is_total_of(account.totals, own)
+    and account.totals.amount == account.rows.values().sum(row => row.amount())
 }
 
 fn account_for(rates: Rates, take own: List<Graded>) -> Account {
-  var rows = Map<Lot, Row>(), unpaid = List<Graded>(), totals = Totals {}
-  for graded in take own {
+  claim is_account_of(result, rates, old own)
+
+  rows = rows_for(rates, own)
+  totals = Totals.of(own, rows.values().sum(row => row.amount()))
+  var unpaid = own
+  unpaid.retain(graded => graded.outcome is not :paid(_, _))
+  Account { rows, unpaid, totals }
+}
+
+fn rows_for(rates: Rates, logs: [Graded]) -> Map<Lot, Row> {
+  claim every lot: Lot { is_row_of(result.get(lot), rates, logs, lot) }
+
+  var rows = Map<Lot, Row>()
+  for at, graded in logs {
+    invariant every lot: Lot { is_row_of(rows.get(lot), rates, logs[..at], lot) }
+
+    :paid(grade, volume) = graded.outcome else continue
+    lot = Lot { load: graded.log.entry.load, grade }
+    edit row = rows.get_or_insert(lot, Row { price: rates.grades[grade].price })
+    row.logs += 1
+    row.volume += volume
+  }
+
+  rows
+}
+
+fn Totals.of(logs: [Graded], amount: Cents) -> Totals {
+  claim is_total_of(result, logs) and result.amount == amount
+
+  var totals = Totals { amount }
+  for graded in logs {
     match graded.outcome {
-      :paid(grade, volume) => {
-        lot = Lot { load: graded.log.entry.load, grade }
-        edit row = rows.get_or_insert(lot, Row { price: rates.grades[grade].price })
-        row.logs += 1
-        row.volume += volume
+      :paid(_, volume) => {
         totals.paid_logs += 1
         totals.paid += volume
       }
       :held(_, volume) => {
-        unpaid.push(graded)
         totals.held_logs += 1
         totals.held += volume
       }
-      :rejected(_) => {
-        unpaid.push(graded)
-        totals.rejected_logs += 1
-      }
+      :rejected(_) => totals.rejected_logs += 1
     }
   }
 
-  for _, row in rows { totals.amount += row.amount() }
-  Account { rows, unpaid, totals }
-}
-
-fn Totals.plus(self, other: Totals) -> Totals {
-  Totals {
-    paid_logs: @paid_logs + other.paid_logs,
-    paid: @paid + other.paid,
-    amount: @amount + other.amount,
-    held_logs: @held_logs + other.held_logs,
-    held: @held + other.held,
-    rejected_logs: @rejected_logs + other.rejected_logs,
-  }
+  totals
 }
