@@ -2,12 +2,14 @@
 # Runs each command on a season's tally, and on the largest log under the finest handbook.
 set -eu
 book=$(dirname "$0")/../examples/handbook.json
+rates=$(dirname "$0")/../examples/rates.json
 
 awk 'BEGIN {
-  print "load,log,length_cm,butt_mm,top_mm,defects"
+  print "crew,load,log,length_cm,butt_mm,top_mm,defects"
   for (n = 0; n < 200000; n++) {
     top = 100 + n * 7 % 401
     defects = n % 4 ? "" : "core 0-200cm " 40 + n % 61 "mm; wedge 100-250cm 340-" n % 97 "deg"
+    printf "Crew %d,", n % 997
     print "T" int(n / 50) "," n % 50 "," 250 + n * 13 % 997 "," top + n % 113 "," top "," defects
   }
 }' > season.csv
@@ -24,6 +26,14 @@ test "$(awk '/^T[0-9]/ { sum += $3 } END { printf "%.4f", sum }' loads)" = "$pai
 test "$(awk '/^Total/ { print $2, $3 }' loads)" = "200000 $paid"
 grep -q 'most favored 10-15 cm' chart
 
+# The crews have every log and all that wood, and their rows add up to the money that's paid.
+"$PROGRAM" pay "$book" season.csv "$rates" > statements
+"$PROGRAM" pay "$book" season.csv "$rates" --csv > crews.csv
+owed=$(awk '/^To pay/ { print $3 }' statements)
+test "$(awk '/^T[0-9]/ { sum += $6 } END { printf "%.2f", sum }' statements)" = "$owed"
+test "$(awk -F, 'NR > 1 { logs += $2 + $5 + $7; wood += $3 + $6; money += $4 }
+  END { printf "%d %d %.4f %.2f", NR - 1, logs, wood, money }' crews.csv)" = "997 200000 $paid $owed"
+
 # This makes 20,000 sections, with 200 wedges that all spoil the same quarter of the log.
 cat > fine.json <<'END'
 {"trim_cm": 0, "length_step_cm": 1, "max_section_cm": 1, "diameter_step_mm": 1,
@@ -39,3 +49,17 @@ awk 'BEGIN {
 grep -q 'To pay: 47123.8898 m³' working
 "$PROGRAM" compare fine.json giant.csv > loads
 grep -q '^Total  *1  *47123.8898  *0.0000 ' loads
+
+# A million of the largest logs at the highest price come to more cents than 64 bits can count.
+cat > coarse.json <<'END'
+{"trim_cm": 0, "length_step_cm": 1, "max_section_cm": 20000, "diameter_step_mm": 13333,
+ "diameter_rounding": "half_up", "min_sound_percent": 75}
+END
+echo '{"max_taper_mm_per_m": 0, "grades": [{"name": "Gold", "price": 1000000}]}' > dear.json
+awk 'BEGIN {
+  print "crew,load,log,length_cm,butt_mm,top_mm,defects"
+  for (n = 0; n < 1000000; n++) print "West,A," n ",20000,20000,20000,"
+}' > giants.csv
+
+"$PROGRAM" pay coarse.json giants.csv dear.json > statements
+grep -q '^To pay: 111695487100000000.00 for 111695487100.0000 m³, from 1,000,000 logs$' statements
