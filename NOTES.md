@@ -66,15 +66,12 @@
   its lower bound. Its percentage is of the class's whole book volume, and is "n/a" if that's zero.
   A dot in a grid means that there are no such logs. Each column of bars has its own scale.
 - A load may have several crews, but they share its tags, so two crews can't both have its log 7.
-- Rates are refused if they have no grades, a repeated or look-alike grade name, or a grade whose
-  three minimums are each at least those of one earlier grade. As in the handbook, a percentage
-  can't be over 100.
-- In `pay`, the first of these decides: the book rejects the log; it's held for its taper; it's paid
-  at the first grade that it meets; it's held for having no grade.
-- A grade's minimum length applies to the sum of the log's sections. A log has "no volume", and so
-  counts as wholly sound, only if all its diameters round to zero. One that's merely too small to
-  show in 0.0001 m³ has its own sound share.
+- As in the handbook, a percentage in the rates can't be over 100.
+- A log has "no volume", and so counts as wholly sound for a grade, only if all its diameters round
+  to zero. One that's merely too small to show in 0.0001 m³ has its own sound share.
 - A crew has a row for each load and grade in which it has paid logs, even if they have no volume or
-  the price is zero. Money is rounded once for each row, half up, and totals add the printed figures.
+  the price is zero. A crew with nothing paid still has its statement.
 - A statement's crews and loads are in the order that they first appear in the whole tally, counting
   held and rejected logs. Its grades are in the rates' order, and its unpaid logs in the tally's.
+- The closing lines of `pay` count logs as `measure` does, as in `1,000 logs`. The tables and the
+  CSV have no such commas.

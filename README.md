@@ -2,8 +2,9 @@
 
 `logvol` works out what harvest crews are paid for. It follows a measuring handbook, dividing each
 log into tapered sections and trim, and deducting rotten cores and split wedges where they lie. It
-can also run the company's old C routine on the same logs, and show which sizes that one favored.
-The old routine, in legacy/, was written from the spec's description of it.
+grades the logs, and writes each crew a statement in money. It can also run the company's old C
+routine on the same logs, and show which sizes that one favored. The old routine, in legacy/, was
+written from the spec's description of it.
 
 ## Running it
 Building needs a C compiler. Keep the folder tmp/logvol.foreign beside the program.
@@ -33,6 +34,48 @@ It's zero for a log that the old routine culls on either diameter, since that's 
 
 It exits with 1 for a bad file or an unknown log, 2 for a bad command line, and 3 if output was lost.
 
+## Paying crews
+`pay` needs a tally with a `crew` column, and a file of rates.
+
+    tmp/logvol pay examples/handbook.json examples/crews.csv examples/rates.json
+
+    Crew West
+    Load   Grade  Logs  Paid m³  Price  Amount
+    T2     Saw       2   1.3330  18.50   24.66
+    T2     Pulp      1   0.2592   9.25    2.40
+    T1     Saw       1   1.1649  18.50   21.55
+    Total            4   2.7571          48.61
+    Rejected: log 3 of load T1, too defective
+
+    Crew East
+    Load   Grade  Logs  Paid m³  Price  Amount
+    T2     Pulp      1   0.0894   9.25    0.83
+    T1     Saw       1   0.4086  18.50    7.56
+    Total            2   0.4980           8.39
+    Held: log 2 of load T2, taper, 17.1053 m³
+    Rejected: log 4 of load T1, too short
+    Held: log 5 of load T1, no grade, 0.0193 m³
+
+    To pay: 57.00 for 3.2551 m³, from 6 logs
+    Held: 17.1246 m³, from 2 logs
+    Rejected: 2 logs
+
+With `--csv`, it prints only this:
+
+    crew,paid_logs,paid_m3,amount,held_logs,held_m3,rejected_logs
+    West,4,2.7571,48.61,0,0.0000,1
+    East,2,0.4980,8.39,2,17.1246,1
+
+The first of these that applies to a log decides:
+1. It's rejected if the book calls it too short or too defective.
+2. It's held for `taper` if its measured ends differ by more than the rates allow, as they do above,
+   where a butt of 300 was typed as 3000.
+3. It's paid at the first grade whose three minimums it meets. Equal is enough.
+4. It's held for `no grade`.
+
+A held log earns nothing until someone corrects the files, and doesn't change the exit code. Each
+row's amount is its volume times its price, rounded half up to 0.01. Totals add the printed figures.
+
 ## The handbook
 This is a JSON file, like [examples/handbook.json](examples/handbook.json). Every figure is needed.
 The method is fixed: an even taper from end to end, and Smalian's formula for each section.
@@ -45,6 +88,22 @@ The method is fixed: an even taper from end to end, and Smalian's formula for ea
 | `diameter_step_mm` | Each section's end diameters are rounded once, to a multiple of this |
 | `diameter_rounding` | `down`, `half_up` or `half_even` |
 | `min_sound_percent` | A log with a smaller sound share is rejected. It may have two decimal places |
+
+## The rates
+This is a JSON file, like [examples/rates.json](examples/rates.json), with `max_taper_mm_per_m` and
+a list of `grades`. The taper is how far a log's ends may differ for each meter of its measured
+length. Only a grade's minimums may be left out, and are then zero.
+
+| A grade's | Meaning |
+|-|-|
+| `name` | No two may be the same, or look alike |
+| `price` | For a cubic meter, from 0 to 1,000,000. It may have two decimal places |
+| `min_diameter_mm` | Applies to the narrower measured end |
+| `min_length_cm` | Applies to the length without trim, which is that of the sections |
+| `min_sound_percent` | Applies to the exact sound share. It may have two decimal places |
+
+Put the stricter grades first. A grade whose three minimums are each at least those of one earlier
+grade refuses the rates, since no log could reach it.
 
 ## The tally
 This is a CSV file with these columns, in any order. Others are ignored. Numbers are whole.
@@ -59,6 +118,9 @@ comma, refuses the tally.
 
 Names that differ only in capitals or leading zeros, such as `T1` and `t01`, look alike. A tally is
 refused if it has two look-alike loads, or two look-alike tags in one load.
+
+`pay` also needs a `crew` column, and refuses a blank crew or two that look alike. A load may have
+several crews. The other commands ignore that column.
 
 A tally has no closing count, so a file that was cut short may go unnoticed. Check the number of
 logs that `measure` prints on its last line.
@@ -77,7 +139,7 @@ For every handbook and log:
 - Once a row has been split into cells, its log has as many defects as its `defects` cell lists, and
   none runs past its end. A core's width is accepted just when it's from 1 mm to that of the log's
   wider end.
-- The name of a load or a log is never blank.
+- The name of a load, a log, a crew or a grade is never blank.
 - A tally that's accepted has no two look-alike loads, and no two look-alike tags in one load. Which
   names look alike is only tested, as is that a tally with no such pair is accepted.
 - In `measure`, each log is in its own load, once. Each total is the sum of its logs' volumes, and
@@ -87,11 +149,28 @@ For every handbook and log:
   Every figure for a load, a class or the whole tally, including each cause, is the sum of its own
   logs'. The three causes add up to the difference, since Defects is what the other two leave.
 
+For `pay`, with any rates:
+- Each log is rejected, held or paid by the four rules above, with its taper and its sound share
+  compared exactly.
+- Every log that was read is paid, held or rejected once, under its own crew. The paid and held
+  volumes add up exactly to what `measure` pays.
+- A crew has one row for each load and grade in which it has paid logs. The row has just those logs,
+  at that grade's price, and its amount is their volume times the price, rounded half up to a cent.
+  The rows' amounts add up exactly to the crew's, and the crews' to the total.
+- A crew's money is the same in any two tallies that have the same logs of that crew, whatever their
+  order and whatever other crews brought. The code that works it out can't call the old routine.
+- An accepted tally has no two look-alike crews, and no log twice, even under different crews.
+  Accepted rates have a grade, no two look-alike names, and no grade whose minimums are each at
+  least those of one earlier grade.
+
 ## What's only tested
 - The rest of reading the files: that every row becomes a log, how a name is tidied, and each
   defect's place and bearings. Generated tallies are written out and read back, and so are ones with
   blank rows, stray quotes, misplaced defects, and disguised or look-alike names.
+- That each log is read with the crew in its own row, how the rates' figures are read, and that good
+  rates and crews are accepted.
 - All printing and drawing. What `measure` and `explain` print is read back for generated logs.
+  What `pay` prints, and in which order, is compared with a plain model.
 - That a log goes in the right load and size class, and a difference under the right cause.
 - The constant that turns exact units into cubic meters, and that sections are as few and as equal
   as they can be.

@@ -416,6 +416,18 @@ test "pay --csv prints a row for each crew" with scenarios {
   })
 }
 
+const readme: Str = embed "../README.md"
+const sample_crews: Str = embed "../examples/crews.csv"
+
+test "the README's example of pay runs as shown" with scenarios {
+  with_tool(() => {
+    write_file("tally.csv", sample_crews)
+    run = run_command(each(pay_command, "{pay_command} --csv"))
+    expect run.exit_code == 0
+    expect readme.replace("\n    ", "\n").contains("\n\n{run.stdout}\n")
+  })
+}
+
 test "pay grades and holds logs exactly at the limits" with scenarios {
   rows = """
     West,A,1,410,290,250,wedge 0-410cm 0-90deg
