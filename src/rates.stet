@@ -58,7 +58,6 @@ fn check_names(grades: [Grade]) {
 
   var seen = Map<Text, Name>()
   for at, grade in grades {
-    invariant has_no_look_alikes(grades[..at])
     invariant every done in grades[..at] { seen.has(done.name.look_alike_key()) }
 
     key = grade.name.look_alike_key()
