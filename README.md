@@ -178,4 +178,5 @@ For `pay`, with any rates:
   checked on every call.
 
 Arithmetic overflow is checked at run time. Three million logs take about 5 seconds and 1.1 GB, or
-1.4 GB if each is a load of its own.
+1.4 GB if each is a load of its own. `pay` takes 1.2 GB, or up to 8 seconds and 2.3 GB if each log
+has a row of its own.
