@@ -1,11 +1,13 @@
 # Notes
 
 ## Open questions for the owner
-1. Is a grade's "length without trim" the sum of the log's sections? We took it so, since what's
-   left over after the last whole step is trim too. With 10 cm of trim and steps of 10 cm, a 419 cm
-   log counts as 400 cm and not 409, so it misses a minimum of 405.
-2. Will `pay --csv` be opened in a spreadsheet? We only quote a crew's name, as the ticket says, so a
-   spreadsheet would run a name such as `=A1` as a formula, and show `007` as 7.
+1. Where a shell overlaps another defect, is the wood that they share still deducted only once? The
+   ticket says that a shell's cost is added to the deduction, which would charge that wood twice and
+   break rules 1 and 2. We kept the rules, so a shell adds only the wood that nothing else spoils.
+   On a 300 mm log, a 240 mm shell and a 90 degree wedge along all of it take 52%, and not 61%.
+2. Is text such as `Shell 12-3`, with no unit, a shell in the wrong column? We take it for a name in
+   the `load`, `log` and `crew` columns, so that such tallies get the same answers as before. In any
+   other column it refuses the tally, as `Core 12-3` does, since it may be a badly written shell.
 
 ## Rules that must always hold
 1. Wood spoiled by two defects is deducted only once.
@@ -22,6 +24,9 @@
    the order of rows or the old routine.
 10. Each row's amount is within half a cent of its volume times its price, and the crews' amounts
     add up exactly to the total.
+11. Adding a shell to a log never changes its gross volume, and never raises the volume that the
+    book pays.
+12. A tally with no shell gets the same answers as it did before there were shells, as quickly.
 
 ## Other rules
 - Trim is taken once for a log, at its top.
@@ -32,15 +37,16 @@
 - A defect in the trim costs nothing.
 - A section's cross-sectional area changes evenly from one rounded end to the other, and each
   centimeter has the area at its middle. In each centimeter, split degrees lose all their wood. In
-  the others, the widest core takes its own area, cut off at that centimeter's bark. None of this is
-  rounded.
+  the others, the widest core takes its own area, cut off at that centimeter's bark, and the shell
+  with the smallest diameter takes all that's outside that diameter. If the two meet, nothing is
+  left. None of this is rounded.
 - The threshold applies to the whole log without its trim, and not to each section. A sound share
   is shown rounded down, so a rejected log never looks as if it met the threshold.
 - Each log's volumes are rounded to 0.0001 m³ before they're added, so tickets add up as printed.
   `explain` rounds each section separately, so its rows can differ from the log's in the last place.
 - One bad row refuses the whole tally. That includes a tag that's repeated within a load, a defect
-  that runs past the end of its log, and a core that's wider than both ends. Blank rows are skipped,
-  wherever they are and however many cells they have.
+  that runs past the end of its log, and a core or a shell that's wider than both ends. Blank rows
+  are skipped, wherever they are and however many cells they have.
 - A quoted cell may have several lines. But if two lines of a row each have commas enough for a whole
   row, it's refused, since stray quotes such as ditto marks would otherwise hide logs.
 - Names of loads, logs, crews and grades that read the same are the same, in the files and on the
@@ -59,6 +65,7 @@
 - A log that the old routine culls, on its rounded diameter or on the exact one, has zero under
   Rounding, in `compare` and in `chart`. One whose diameter rounds to zero is a cull only if it has
   a core.
+- The old routine is given each log without its shells, so what they cost shows under Defects.
 - In a comparison, Taper is the old routine's unrounded gross volume less the book's, or nothing
   for a log that the book rejects as too defective. So it also holds any difference in trim, and the
   handbook's own rounding. Defects is what's left after Rounding and Taper.
@@ -66,6 +73,8 @@
   its lower bound. Its percentage is of the class's whole book volume, and is "n/a" if that's zero.
   A dot in a grid means that there are no such logs. Each column of bars has its own scale.
 - A load may have several crews, but they share its tags, so two crews can't both have its log 7.
+- A grade's length is the sum of the log's sections. With 10 cm of trim and steps of 10 cm, a 419 cm
+  log counts as 400 cm and not 409.
 - As in the handbook, a percentage in the rates can't be over 100.
 - A log has "no volume", and so counts as wholly sound for a grade, only if all its diameters round
   to zero. One that's merely too small to show in 0.0001 m³ has its own sound share.
