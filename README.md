@@ -66,6 +66,10 @@ With `--csv`, it prints only this:
     West,4,2.7571,48.61,0,0.0000,1
     East,2,0.4980,8.39,2,17.1246,1
 
+That's for payroll to import, so names stay as they are. **If you open it in a spreadsheet, have it
+read the crew column as text.** Otherwise it may run a name such as `=A1` as a formula, and show
+`007` as 7.
+
 The first of these that applies to a log decides:
 1. It's rejected if the book calls it too short or too defective.
 2. It's held for `taper` if its measured ends differ by more than the rates allow, as they do above,
