@@ -40,6 +40,7 @@ spec fn spoils(defect: Defect, position: Int, bearing: Int, ring: Int) -> Bool {
   defect.from <= position < defect.to and match defect.shape {
     :core(diameter) => ring < diameter
     :wedge(start, width) => is_in_wedge(start, width, bearing)
+    :shell(diameter) => ring >= diameter
   }
 }
 
@@ -136,24 +137,26 @@ fn end_of_stretch(defects: [Defect], from: Centimeters, limit: Centimeters) -> C
   end
 }
 
-// What a cut across the log would show: the widest core, and how many degrees are split.
-data Damage { core: Size, split: Size } where split <= full_circle
+// What a cut across the log would show: the widest core, the diameter inside the deepest shell, and
+// how many degrees are split.
+data Damage { core: Size, shell: Size?, split: Size } where split <= full_circle
 
 fn damage_at(defects: [Defect], position: Centimeters) -> Damage {
   claim is_widest_core(defects, position, result.core)
   claim result.split == split_degrees(defects, position, 360)
 
-  var core: Size = 0, is_split = [false; full_circle]
+  var core: Size = 0, shell: Size? = none, is_split = [false; full_circle]
   for defect in defects {
     if position < defect.from or position >= defect.to { continue }
     match defect.shape {
       :core(diameter) => core = max(core, diameter)
       :wedge(start, width) => mark_wedge(edit is_split, start, width)
+      :shell(diameter) => shell = min(shell else diameter, diameter)
     }
   }
 
   proof marks_are_counted(defects, position, is_split, 360)
-  Damage { core, split: is_split.count(degree => degree) }
+  Damage { core, shell, split: is_split.count(degree => degree) }
 }
 
 fn mark_wedge(edit is_split: [Bool; full_circle], start: Bearing, width: Angle) {
@@ -164,13 +167,19 @@ fn mark_wedge(edit is_split: [Bool; full_circle], start: Bearing, width: Angle) 
   for turn in 0..width { is_split[(start + turn) % full_circle] = true }
 }
 
-// Split degrees are lost from pith to bark, so the core only counts in the others.
+// Split degrees are lost from pith to bark, so the core and the shell only count in the others.
 fn Damage.parts(self, section: Section, from: Centimeters, to: Centimeters) -> i128 {
   require section.from <= from < to <= section.to
   claim result == damaged_parts(section, self, from, to)
 
-  i128(@split) * wood_per_degree(section, from, to)
-    + i128(full_circle - @split) * core_per_degree(section, @core, from, to)
+  whole = wood_per_degree(section, from, to)
+  var rotten = core_per_degree(section, @core, from, to)
+  if @shell is some(inside) {
+    // A shell takes the wood that a core of its diameter would leave, unless the real core has it.
+    rotten += whole - core_per_degree(section, max(inside, @core), from, to)
+  }
+
+  i128(@split) * whole + i128(full_circle - @split) * rotten
 }
 
 // Since the area changes evenly, a stretch's mean area is the one at its middle.

@@ -10,6 +10,10 @@ fn wedge(from: Centimeters, to: Centimeters, start: Bearing, width: Angle) -> De
   Defect { from, to, shape: :wedge(start, width) }
 }
 
+fn shell(from: Centimeters, to: Centimeters, diameter: Diameter) -> Defect {
+  Defect { from, to, shape: :shell(diameter) }
+}
+
 fn spoils_share(defects: [Defect], numerator: Int, denominator: Int) -> Bool {
   spoiled_parts(defects, cylinder) * denominator
     == gross_wood(cylinder) * cylinder.length() * numerator
@@ -40,6 +44,39 @@ test "a core stops at the bark" {
   // core's.
   squares = 6 * 150 * 150 + 20_500 + 17_500 + 14_500 + 11_500
   expect spoiled_parts([core(0, 10, 150)], tapered) == 2 * 360 * squares * tapered.length()
+}
+
+test "a shell takes the wood outside its diameter, where it lies" {
+  expect spoils_share([shell(0, 400, 100)], 3, 4)
+  expect spoils_share([shell(0, 200, 160)], 18, 100)
+  expect spoils_share([shell(0, 400, each(200, 201))], 0, 1)
+  expect spoils_share([shell(0, 100, 100), shell(300, 400, 100)], 0, 1)
+}
+
+test "wood that a shell shares with another defect is deducted once" {
+  expect spoils_share([shell(100, 300, 100), shell(100, 300, 160)], 3, 4)
+  expect spoils_share([shell(100, 250, 160), shell(200, 300, 100)], 111, 200)
+  expect spoils_share([shell(100, 300, 160), wedge(100, 300, 0, 90)], 52, 100)
+  expect spoils_share([shell(100, 300, 160), core(100, 300, 100)], 61, 100)
+  expect spoils_share([shell(100, 300, 160), core(100, 300, each(160, 161, 200))], 1, 1)
+}
+
+test "a shell ends where the log tapers to its diameter" {
+  (butt, top) = each((200, 100), (100, 200))
+  tapered = Section { from: 0, to: 10, butt, top }
+
+  // Only six of the slices' squared diameters are over the shell's.
+  squares = 38_500 + 35_500 + 32_500 + 29_500 + 26_500 + 23_500 - 6 * 150 * 150
+  expect spoiled_parts([shell(0, 10, 150)], tapered) == 2 * 360 * squares * tapered.length()
+}
+
+test "a shell and a core of the same diameter share out the wood" (
+  section: Section,
+  diameter: Diameter,
+) {
+  outside = spoiled_parts([shell(section.from, section.to, diameter)], section)
+  inside = spoiled_parts([core(section.from, section.to, diameter)], section)
+  expect outside + inside == i128(gross_wood(section)) * section.length()
 }
 
 test "the order of defects doesn't matter, and nor does recording them twice" (

@@ -75,6 +75,7 @@ pub fn defect_text(defect: Defect) -> Text {
     :core(diameter) => "core {place} {diameter}mm"
     :wedge(_, 360) => "wedge {place} 0-360deg"
     :wedge(start, width) => "wedge {place} {start}-{(start + width) % 360}deg"
+    :shell(diameter) => "shell {place} {diameter}mm"
   }
 }
 

@@ -15,7 +15,11 @@ pub type Angle = Int where 1 <= it <= full_circle  // in degrees
 pub type Volume = Decimal(4)  // in cubic meters
 
 // A rotten core is a cylinder around the pith. A split wedge runs from the pith to the bark.
-pub type Shape = core(diameter: Diameter) | wedge(start: Bearing, width: Angle)
+// A charred or rotten shell is all the wood outside a cylinder around the pith.
+pub type Shape =
+  | core(diameter: Diameter)
+  | wedge(start: Bearing, width: Angle)
+  | shell(diameter: Diameter)
 
 pub data Defect { from: Centimeters, to: Centimeters, shape: Shape } where from < to
 

@@ -62,16 +62,17 @@ fn sound_area(timber: Timber, section: Section, position: Int) -> F64 {
   whole = circle(section.butt) + (circle(section.top) - circle(section.butt)) * along
   var area = 0.0
   for degree in 0..360 {
-    var rotten = 0.0
+    var rotten = 0.0, unburnt = whole
     for defect in timber.defects {
       if not (defect.from <= position < defect.to) { continue }
       match defect.shape {
         :core(diameter) => rotten = max(rotten, min(circle(diameter), whole))
         :wedge(start, width) => if (degree - start).floor_mod(360) < width { rotten = whole }
+        :shell(diameter) => unburnt = min(unburnt, circle(diameter))
       }
     }
 
-    area += (whole - rotten) / 360.0
+    area += max(unburnt - rotten, 0.0) / 360.0
   }
 
   area
@@ -100,7 +101,8 @@ test "sound volume matches a plain model" (
   expect (F64(scale(rules, timber).sound) - expected).abs() < 0.000_050_01
 }
 
-// A log of any size, with one core and one wedge. Their sizes wrap around, so that they fit it.
+// A log of any size, with one core, one wedge and perhaps a shell. Their sizes wrap around, so that
+// they fit it.
 data Flawed {
   length: Length,
   butt: Diameter,
@@ -109,6 +111,8 @@ data Flawed {
   core_mm: Diameter,
   wedge_ends: (Centimeters, Centimeters),
   wedge_degrees: Angle,
+  shell_ends: (Centimeters, Centimeters)?,
+  shell_mm: Diameter,
 }
 
 fn Flawed.core_diameter(self) -> Diameter { @core_mm % max(@butt, @top) + 1 }
@@ -122,8 +126,14 @@ fn Flawed.core(self) -> Defect { @defect(@core_ends, :core(@core_diameter())) }
 
 fn Flawed.wedge(self) -> Defect { @defect(@wedge_ends, :wedge(0, @wedge_degrees)) }
 
+fn Flawed.shell_diameter(self) -> Diameter { @shell_mm % max(@butt, @top) + 1 }
+
+fn Flawed.shell(self) -> Defect? { @defect(try @shell_ends, :shell(@shell_diameter())) }
+
 fn Flawed.timber(self) -> Timber {
-  Timber { length: @length, butt: @butt, top: @top, defects: [@core(), @wedge()] }
+  var defects: List<Defect> = [@core(), @wedge()]
+  if @shell() is some(shell) { defects.push(shell) }
+  Timber { length: @length, butt: @butt, top: @top, defects }
 }
 
 // An exact model, which adds up each centimeter's sound and whole areas as fractions.
@@ -139,7 +149,9 @@ fn Flawed.exact_share(self, rules: Handbook) -> Percent? {
       area = section.butt.pow(2) * halves + growth * (2 * (position - section.from) + 1)
       rotten = if core.from <= position < core.to { @core_diameter().pow(2) * halves } else { 0 }
       split = if wedge.from <= position < wedge.to { @wedge_degrees } else { 0 }
-      sums.0 += (360 - split) * max(area - rotten, 0)
+      is_burnt = @shell() is some(shell) and shell.from <= position < shell.to
+      burnt = if is_burnt { max(area - @shell_diameter().pow(2) * halves, 0) } else { 0 }
+      sums.0 += (360 - split) * max(area - rotten - burnt, 0)
       sums.1 += 360 * area
     }
   }
