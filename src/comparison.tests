@@ -30,6 +30,11 @@ test "each of the old routine's faults is put down to its own cause" {
   expect causes(cylinder_with([third, third])) == (0, 0, -0.1885)
 }
 
+test "the old routine misses a shell, and that's put down to Defects" {
+  expect causes(cylinder_with([Defect { from: 0, to: 200, shape: :shell(240) }])) == (0, 0, 0.0509)
+  expect causes(cylinder_with([Defect { from: 0, to: 400, shape: :shell(150) }])) == (0, 0, 0.2827)
+}
+
 test "a log that both methods reject shows no difference of any kind" {
   rotten = Defect { from: 0, to: 400, shape: :wedge(0, 300) }
   totals = totals_of(Timber { length: 410, butt: 405, top: 205, defects: [rotten] })

@@ -29,9 +29,13 @@ static bool is_cull(double diameter_cm, int length_cm, const struct flaw *flaws,
 }
 
 static OldScale scale_log(Timber timber) {
-  size_t count = timber.defects.size;
-  struct flaw *flaws = count == 0 ? NULL : stet_allocate(count * sizeof *flaws);
-  for (size_t i = 0; i < count; i++) flaws[i] = to_flaw(timber.defects.data[i]);
+  size_t listed = timber.defects.size, count = 0;
+  struct flaw *flaws = listed == 0 ? NULL : stet_allocate(listed * sizeof *flaws);
+  for (size_t i = 0; i < listed; i++) {
+    // The routine never knew of shells, so it's given the log without them.
+    Defect defect = timber.defects.data[i];
+    if (defect.shape.kind != Shape_shell) flaws[count++] = to_flaw(defect);
+  }
 
   double rounded_cm = scale_diameter(timber.butt, timber.top);
   double exact_cm = (timber.butt + timber.top) / 20.0;

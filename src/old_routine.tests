@@ -35,6 +35,12 @@ test "overlapping defects are subtracted separately" {
   expect paid_with([core, wedge]) == 0.1806
 }
 
+test "a log is scaled as if it had no shells" (timber: Timber) {
+  others = timber.defects.filter(defect => defect.shape is not :shell(_))
+  burnt = [Defect { from: 0, to: timber.length, shape: :shell(1) }] + timber.defects
+  expect scale(Timber { ..timber, defects: burnt }) == scale(Timber { ..timber, defects: others })
+}
+
 test "a log that's less than half sound is a cull" {
   expect paid_with([Defect { from: 0, to: 400, shape: :wedge(0, 180) }]) == 0.1414
   expect paid_with([Defect { from: 0, to: 400, shape: :wedge(0, 181) }]) == 0
