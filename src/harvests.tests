@@ -1,5 +1,5 @@
 // Generated tallies. A generated Timber's defects mostly miss the log, so these are fitted to it.
-import ./logs { Angle, Bearing, Defect, Shape, Timber }
+import ./logs { Angle, Bearing, Defect, Diameter, Shape, Timber }
 import ./samples { named }
 import ./tally { CrewEntry, Entry }
 
@@ -9,7 +9,7 @@ pub type UsualLength = Int where 1 <= it <= 1300
 pub type UsualDiameter = Int where 1 <= it <= 900
 pub type Tenths = Int where 0 <= it <= 10  // of a log's length, or of its wider end
 
-pub type FlawShape = core(Tenths) | wedge(Bearing, Angle)
+pub type FlawShape = core(Tenths) | wedge(Bearing, Angle) | shell(Tenths)
 pub data Flaw { ends: (Tenths, Tenths), shape: FlawShape }
 
 pub data Felled {
@@ -22,11 +22,14 @@ pub data Felled {
 
 pub type Harvest = List<Felled> where it.size <= 20
 
+fn Felled.diameter_for(self, tenths: Tenths) -> Diameter { max(max(@butt, @top) * tenths / 10, 1) }
+
 fn Felled.defect_for(self, flaw: Flaw) -> Defect {
   from = (@length - 1) * min(flaw.ends.0, flaw.ends.1) / 10
   to = (@length - 1) * max(flaw.ends.0, flaw.ends.1) / 10 + 1
   shape: Shape = match flaw.shape {
-    :core(tenths) => :core(max(max(@butt, @top) * tenths / 10, 1))
+    :core(tenths) => :core(@diameter_for(tenths))
+    :shell(tenths) => :shell(@diameter_for(tenths))
     :wedge(_, 360) => :wedge(0, 360)  // A tally has only one way to write a full circle.
     :wedge(start, width) => :wedge(start, width)
   }

@@ -169,6 +169,165 @@ test "defects follow the taper of the largest log, in the longest sections" with
   })
 }
 
+test "a shell costs the wood outside its diameter, and can reject a log" with scenarios {
+  rows = """
+    T1,1,410,300,300,shell 0-200cm 240mm
+    T1,2,410,300,300,shell 0-410cm 300mm
+    T1,3,410,300,300,shell 400-410cm 100mm
+    T1,4,410,300,300,shell 0-410cm 213mm
+    T1,5,410,300,300,shell 0-410cm 212mm
+    T1,6,410,300,300,shell 0-200cm 1mm
+    """
+  expected = """
+    Load T1
+    Log    Length cm  Gross m³  Defects m³    Sound  Paid m³
+    1            410    0.2827      0.0509   82.00%   0.2318
+    2            410    0.2827      0.0000  100.00%   0.2827
+    3            410    0.2827      0.0000  100.00%   0.2827
+    4            410    0.2827      0.1402   50.41%   0.1425
+    5            410    0.2827      0.1415   49.93%   0.0000  too defective
+    6            410    0.2827      0.1413   50.00%   0.1414
+    Total               1.6962      0.4739            1.0811
+
+    To pay: 1.0811 m³, from 6 logs
+
+    """
+  with_tool(() => {
+    write_tally(rows)
+    expect run_command("measure book.json tally.csv") == CommandResult { stdout: expected }
+  })
+}
+
+test "a shell follows the taper, whichever end is wider" with scenarios {
+  rows = """
+    T3,1,310,200,262,shell 100-310cm 230mm
+    T3,2,510,300,250,shell 0-100cm 260mm; shell 100-220cm 250mm
+    """
+  expected = """
+    Load T3
+    Log    Length cm  Gross m³  Defects m³   Sound  Paid m³
+    1            310    0.1268      0.0093  92.72%   0.1175
+    2            510    0.2993      0.0330  88.97%   0.2663
+    Total               0.4261      0.0423           0.3838
+
+    To pay: 0.3838 m³, from 2 logs
+
+    """
+  with_tool(() => {
+    write_tally(rows)
+    expect run_command("measure book.json tally.csv") == CommandResult { stdout: expected }
+  })
+}
+
+test "explain shows a shell only where the log is wider than it" with scenarios {
+  rows = "T1,7,610,400,278,shell 0-610cm 360mm"
+  expected = """
+    Part       Place cm  Diameter mm  Gross m³  Defects m³    Sound
+    Section 1     0-300      400-340    0.3247      0.0245   92.44%
+    Section 2   300-600      340-280    0.2286      0.0000  100.00%
+    Trim        600-610
+    Log           0-610      400-278    0.5532      0.0245   95.56%
+
+    The handbook asks for 50.00% sound wood. This log is accepted.
+    To pay: 0.5287 m³
+
+    """
+  with_tool(() => {
+    write_tally(rows)
+    expect run_command("explain book.json tally.csv T1 7") == CommandResult { stdout: expected }
+  })
+}
+
+test "explain shows shells beside other defects" with scenarios {
+  rows = "T2,1,910,420,330,shell 0-150cm 380mm; core 320-500cm 90mm; wedge 620-700cm 350-20deg; shell 750-910cm 300mm"
+  expected = """
+    Part       Place cm  Diameter mm  Gross m³  Defects m³   Sound
+    Section 1     0-300      420-390    0.3870      0.0305  92.10%
+    Section 2   300-600      390-360    0.3319      0.0115  96.54%
+    Section 3   600-900      360-330    0.2810      0.0350  87.56%
+    Trim        900-910
+    Log           0-910      420-330    0.9999      0.0770  92.30%
+
+    The handbook asks for 50.00% sound wood. This log is accepted.
+    To pay: 0.9229 m³
+
+    """
+  with_tool(() => {
+    write_tally(rows)
+    expect run_command("explain book.json tally.csv T2 1") == CommandResult { stdout: expected }
+  })
+}
+
+test "compare shows what shells cost under Defects" with scenarios {
+  rows = """
+    T1,1,410,305,285,shell 0-200cm 240mm
+    T2,1,510,356,305,core 0-120cm 80mm; shell 300-510cm 280mm
+    T3,1,410,305,285,shell 0-410cm 150mm
+    """
+  expected = """
+    Load   Logs  Book m³  Old m³  Old - book        %  Rounding    Taper  Defects
+    T1        1   0.2235  0.2827     +0.0592  +26.49%   +0.0093  -0.0011  +0.0510
+    T2        1   0.3924  0.4479     +0.0555  +14.14%   +0.0250  -0.0039  +0.0344
+    T3        1   0.0000  0.2827     +0.2827      n/a   +0.0093   0.0000  +0.2734
+    Total     3   0.6159  1.0133     +0.3974  +64.52%   +0.0436  -0.0050  +0.3588
+
+    A plus means that the old routine paid more. The last three columns split the
+    difference by cause, in m³. Taper includes trim, and Defects includes rejections.
+
+    """
+  with_tool(() => {
+    write_tally(rows)
+    expect run_command("compare book.json tally.csv") == CommandResult { stdout: expected }
+  })
+}
+
+test "a shell counts toward a log's grade" with scenarios {
+  rows = """
+    West,T1,1,410,300,300,shell 0-200cm 240mm
+    West,T1,2,410,300,300,shell 0-410cm 240mm
+    West,T1,3,410,300,300,shell 0-410cm 200mm
+    """
+  expected = """
+    Crew West
+    Load   Grade  Logs  Paid m³  Price  Amount
+    T1     Saw       1   0.2318  18.50    4.29
+    T1     Pulp      1   0.1810   9.25    1.67
+    Total            2   0.4128           5.96
+    Rejected: log 3 of load T1, too defective
+
+    To pay: 5.96 for 0.4128 m³, from 2 logs
+    Held: 0.0000 m³, from 0 logs
+    Rejected: 1 log
+
+    """
+  with_tool(() => {
+    write_crew_tally(rows)
+    expect run_command(pay_command) == CommandResult { stdout: expected }
+  })
+}
+
+test "a shell that's wider than its log refuses the tally" with scenarios {
+  with_tool(() => {
+    write_tally("T1,1,410,300,280,shell 0-200cm 301mm")
+    expect run_command("measure book.json tally.csv") == refusal(
+      "tally.csv, line 2: the defect `shell 0-200cm 301mm` has to be at least 1 mm wide, and no wider than the log"
+    )
+  })
+}
+
+test "a shell in another column refuses the tally" with scenarios {
+  tally = """
+    load,log,length_cm,butt_mm,top_mm,defects,note
+    T1,1,410,300,280,core 0-100cm 50mm,shell 200-300cm 240mm
+    """
+  with_tool(() => {
+    write_file("tally.csv", tally)
+    expect run_command("measure book.json tally.csv") == refusal(
+      "tally.csv, line 2: the defect `shell 200-300cm 240mm` belongs in the defects column, with `;` between defects"
+    )
+  })
+}
+
 test "compare sets each load beside the old routine's total" with scenarios {
   expected = """
     Load   Logs  Book m³  Old m³  Old - book         %  Rounding    Taper  Defects

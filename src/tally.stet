@@ -30,10 +30,11 @@ data Columns { entries: List<Entry>, crews: List<Name> }
 
 table DefectProblem | message: Str {
   unreadable        | "should look like `core 0-150cm 80mm` or `wedge 0-150cm 350-20deg`"
+  unreadable_shell  | "should look like `shell 0-150cm 240mm`"
   backward          | "has to begin before it ends"
   stray             | "belongs in the defects column, with `;` between defects"
   too_long          | "runs past the end of the log"
-  bad_core          | "has to be at least 1 mm wide, and no wider than the log"
+  bad_diameter      | "has to be at least 1 mm wide, and no wider than the log"
   bad_wedge         | "needs two different bearings from 0 to 360, or 0-360 for a full circle"
 }
 
@@ -233,9 +234,12 @@ fn check_is_one_row(cells: [Text], row_width: Int, line: Int) {
 // A defect that's written after a comma lands in the next column, where it wouldn't be deducted.
 fn check_no_stray_defect(reader: csv.Reader) {
   for at, cell in reader.row {
-    if reader.names[at] == "defects" { continue }
+    column = reader.names[at]
+    if column == "defects" { continue }
     for written in cell.split(';') {
-      if begins_like_defect(written) { fail bad_defect(reader.line, written, :stray) }
+      if begins_like_defect(written) and not is_named_shell(column, written) {
+        fail bad_defect(reader.line, written, :stray)
+      }
     }
   }
 }
@@ -245,8 +249,20 @@ fn check_no_stray_defect(reader: csv.Reader) {
 fn begins_like_defect(text: Str) -> Bool {
   (start, some(_)) = text.cut('-') else return false
   [kind, from] = unicode.words(start) else return false
-  kind.lower_ascii() is "core" | "wedge" and from.to_u64() is not none
+  kind.lower_ascii() is "core" | "wedge" | "shell" and from.to_u64() is not none
 }
+
+const digits_and_spaces = ascii_set("0123456789 ")
+
+// A load, a log or a crew could be called `Shell 12-3` before there were shells, and still can be.
+// In those columns, it takes a unit after the numbers to make a shell.
+fn is_named_shell(column: Str, text: Str) -> Bool {
+  (_, some(rest)) = text.cut('-') else return false
+  has_unit = rest.trim_chars(digits_and_spaces).first_bytes(2).lower_ascii() is "cm" | "mm"
+  column is "load" | "log" | "crew" and begins_with_shell(text) and not has_unit
+}
+
+fn begins_with_shell(text: Str) -> Bool { unicode.trim(text).lower_ascii().starts_with("shell") }
 
 fn Row.timber(self, line: Int) -> Timber {
   claim if succeeds {
@@ -265,7 +281,10 @@ fn Row.timber(self, line: Int) -> Timber {
   var timber = Timber { length: @length_cm, butt: @butt_mm, top: @top_mm }
   for written in @defects.split(';') {
     if written.is_blank() { continue }
-    defect = parse_defect(written, timber) catch e { fail bad_defect(line, written, e) }
+    defect = parse_defect(written, timber) catch e {
+      is_bad_shell = e is :unreadable and begins_with_shell(written)
+      fail bad_defect(line, written, if is_bad_shell { :unreadable_shell } else { e })
+    }
 
     timber.defects.push(defect)
   }
@@ -274,20 +293,23 @@ fn Row.timber(self, line: Int) -> Timber {
 }
 
 spec fn fits_in(timber: Timber, defect: Defect) -> Bool {
-  defect.to <= timber.length
-    and if defect.shape is :core(diameter) { can_hold_core(timber, diameter) } else { true }
+  defect.to <= timber.length and match defect.shape {
+    :core(diameter) | :shell(diameter) => can_hold(timber, diameter)
+    :wedge(_, _) => true
+  }
 }
 
 // Either end may be the wider one.
-spec fn can_hold_core(timber: Timber, diameter: Int) -> Bool {
+spec fn can_hold(timber: Timber, diameter: Int) -> Bool {
   diameter >= 1 and (diameter <= timber.butt or diameter <= timber.top)
 }
 
 fn parse_defect(text: Str, timber: Timber) -> Defect {
   [kind, extent, size] = text.words().list() else fail DefectProblem.unreadable
   shape = match kind {
-    "core" => parse_core(size, timber)
+    "core" => Shape.core(parse_diameter(size, timber))
     "wedge" => parse_wedge(size)
+    "shell" => Shape.shell(parse_diameter(size, timber))
     else => fail DefectProblem.unreadable
   }
 
@@ -297,18 +319,18 @@ fn parse_defect(text: Str, timber: Timber) -> Defect {
   Defect { from: Centimeters(from), to: Centimeters(to), shape }
 }
 
-fn parse_core(size: Str, timber: Timber) -> Shape {
-  // A core that can be read is refused only if the log can't hold it.
-  claim if size.strip_suffix("mm")?.to_u64() is some(written) and can_hold_core(timber, written) {
-    succeeds and result is :core(kept) and kept == written
+fn parse_diameter(size: Str, timber: Timber) -> Diameter {
+  // A core's or a shell's diameter that can be read is refused only if the log can't hold it.
+  claim if size.strip_suffix("mm")?.to_u64() is some(written) and can_hold(timber, written) {
+    succeeds and result == written
   } else {
     fails
   }
 
   digits = size.strip_suffix("mm") else fail DefectProblem.unreadable
   diameter = digits.to_u64() else fail DefectProblem.unreadable
-  if diameter < 1 or diameter > max(timber.butt, timber.top) { fail DefectProblem.bad_core }
-  :core(Diameter(diameter))
+  if diameter < 1 or diameter > max(timber.butt, timber.top) { fail DefectProblem.bad_diameter }
+  Diameter(diameter)
 }
 
 // A wedge runs clockwise from its first bearing to its second, so 350-20 is 30 degrees wide.

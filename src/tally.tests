@@ -38,7 +38,18 @@ test "defects are read with their places" {
 test "a core may be as wide as the wider end, whichever that is" {
   row = "{header}A,1,410,{each("300,260", "260,300", "300,300")}"
   expect parse("{row},core 0-10cm 300mm")[0].timber.defects[0].shape == :core(300)
-  expect problem_in("{row},core 0-10cm 301mm").ends_with(DefectProblem.bad_core.message)
+  expect problem_in("{row},core 0-10cm 301mm").ends_with(DefectProblem.bad_diameter.message)
+}
+
+test "a shell is read as a core is, with the same limits" {
+  expect defects_in("shell 20-410cm 240mm") == [Defect { from: 20, to: 410, shape: :shell(240) }]
+
+  row = "{header}A,1,410,{each("300,260", "260,300")}"
+  place = each("0-410cm", "0-411cm", "10-10cm", "-5-10cm", "0-10")
+  size = each("0mm", "1mm", "300mm", "301mm", "24cm", "0-90deg", "")
+  for_core = problem_in("{row},core {place} {size}")
+    .replace(DefectProblem.unreadable.message, DefectProblem.unreadable_shell.message)
+  expect problem_in("{row},shell {place} {size}") == for_core.replace("`core", "`shell")
 }
 
 test "every defect of a log is kept, and checked, however many there are" {
@@ -63,8 +74,9 @@ test "a defect that can't be on the log is refused" {
     ("core 10-10cm 5mm", DefectProblem.backward),
     ("core 0-411cm 5mm", DefectProblem.too_long),
     ("core 0-18446744073709551615cm 5mm", DefectProblem.too_long),
-    ("core 0-10cm 0mm", DefectProblem.bad_core),
-    ("core 0-10cm 301mm", DefectProblem.bad_core),
+    ("core 0-10cm 0mm", DefectProblem.bad_diameter),
+    ("core 0-10cm 301mm", DefectProblem.bad_diameter),
+    ("Shell 0-10cm 5mm", DefectProblem.unreadable_shell),
     ("wedge 0-10cm 20-20deg", DefectProblem.bad_wedge),
     ("wedge 0-10cm 360-0deg", DefectProblem.bad_wedge),
     ("wedge 0-10cm 20-361deg", DefectProblem.bad_wedge),
@@ -242,12 +254,25 @@ test "whichever cell a defect is in, it's deducted or the tally is refused" (log
 }
 
 test "a stray defect is noticed even if it's badly written" {
-  cell = each("Wedge 0-400cm 0-300deg", "core 0 - 100 cm", "\u{a0}core 0-100")
+  cell = each(
+    "Wedge 0-400cm 0-300deg",
+    "core 0 - 100 cm",
+    "\u{a0}core 0-100",
+    "Shell 0-400cm 240mm",
+    "shell 0-100",
+  )
   expect problem_in("{noted_header}A,1,410,300,260,,{cell}").ends_with(DefectProblem.stray.message)
 }
 
 test "other columns are ignored, even if they're unnamed or speak of defects" {
-  note = each("core sample taken", "wedge", "core 2 of 3", "no wedge 0-10cm here")
+  note = each(
+    "core sample taken",
+    "wedge",
+    "core 2 of 3",
+    "no wedge 0-10cm here",
+    "shell",
+    "Shell 2 of 3",
+  )
   expect parse(",{noted_header}0,A,1,410,300,260,,{note}") == parse("{header}A,1,410,300,260,")
 }
 
@@ -292,6 +317,22 @@ const crew_header = "crew,load,log,length_cm,butt_mm,top_mm,defects\n"
 fn crew_problem_in(text: Str) -> Text {
   _ = parse_with_crews(text) catch e { return "{e.line}: {e.problem}" }
   "none"
+}
+
+fn tally_with_name(column: Int, name: Str) -> Text {
+  var cells = ["West", "A", "1"].map(cell => "{cell}")
+  cells[column] = name
+  "{crew_header}{cells.join(",")},410,300,260,"
+}
+
+test "a crew, a load or a log may still have a name that begins as a shell does" {
+  text = tally_with_name(each(0..3), each("Shell 12-3", "shell 1-A", "SHELL 4-1 Hammer"))
+  expect problem_in(text) == "none" and crew_problem_in(text) == "none"
+}
+
+test "a shell with a unit isn't taken for a name, and nor is a core without one" {
+  name = each("shell 0-200cm 240mm", "Shell 0 - 200 CM", "shell 0-200 240mm", "Core 12-3")
+  expect problem_in(tally_with_name(each(0..3), name)).ends_with(DefectProblem.stray.message)
 }
 
 test "each log keeps its own crew, however that was typed" (harvest: Harvest, disguise: Disguise) {
