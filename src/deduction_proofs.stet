@@ -17,6 +17,28 @@ spec fn is_widest_core(defects: [Defect], position: Int, core: Int) -> Bool {
     and (core == 0 or any defect in defects { core_at(defect, position) == core })
 }
 
+spec fn shell_at(defect: Defect, position: Int) -> Int? {
+  if defect.from <= position < defect.to and defect.shape is :shell(diameter) {
+    diameter
+  } else {
+    none
+  }
+}
+
+spec fn is_deepest_shell(defects: [Defect], position: Int, shell: Size?) -> Bool {
+  if shell is some(inside) {
+    (every defect in defects { (shell_at(defect, position) else inside) >= inside })
+      and any defect in defects { shell_at(defect, position) == inside }
+  } else {
+    every defect in defects { shell_at(defect, position) is none }
+  }
+}
+
+spec fn shows_rot(defects: [Defect], position: Int, damage: Damage) -> Bool {
+  is_widest_core(defects, position, damage.core)
+    and is_deepest_shell(defects, position, damage.shell)
+}
+
 spec fn has_split(defects: [Defect], position: Int, bearing: Int) -> Bool {
   any defect in defects {
     defect.from <= position < defect.to
@@ -35,11 +57,24 @@ spec fn cores_before(section: Section, core: Int, end: Int) -> Int {
   cores_before(section, core, end - 1) + sector_within(section, end - 1, core)
 }
 
+// The parts that the core and the shell take from one degree of a slice, out to a diameter.
+spec fn rot_within(section: Section, damage: Damage, position: Int, diameter: Int) -> Int {
+  inner = sector_within(section, position, min(diameter, damage.core))
+  inside = damage.shell else return inner
+  inner
+    + sector_within(section, position, diameter)
+    - sector_within(section, position, min(diameter, max(inside, damage.core)))
+}
+
+spec fn rot_before(section: Section, damage: Damage, end: Int) -> Int {
+  inner = cores_before(section, damage.core, end)
+  inside = damage.shell else return inner
+  inner + sectors_before(section, end) - cores_before(section, max(inside, damage.core), end)
+}
+
 spec fn damaged_parts(section: Section, damage: Damage, from: Int, to: Int) -> Int {
   damage.split * (sectors_before(section, to) - sectors_before(section, from))
-    + (360 - damage.split) * (
-      cores_before(section, damage.core, to) - cores_before(section, damage.core, from)
-    )
+    + (360 - damage.split) * (rot_before(section, damage, to) - rot_before(section, damage, from))
 }
 
 proof fn sectors_add_up(section: Section, end: Int) {
@@ -91,40 +126,59 @@ proof fn sector_area(
   defects: [Defect],
   section: Section,
   position: Int,
-  core: Int,
+  damage: Damage,
   bearing: Int,
   diameter: Int,
 ) {
   require section.from <= position < section.to
-  require diameter >= 0 and core >= 0 and is_widest_core(defects, position, core)
+  require diameter >= 0 and shows_rot(defects, position, damage)
   claim spoiled_in_sector(defects, section, position, bearing, diameter)
-    == if has_split(defects, position, bearing) or diameter <= core {
+    == if has_split(defects, position, bearing) {
       sector_within(section, position, diameter)
     } else {
-      sector_within(section, position, core)
+      rot_within(section, damage, position, diameter)
     }
 
   if diameter > 0 {
-    sector_area(defects, section, position, core, bearing, diameter - 1)
+    sector_area(defects, section, position, damage, bearing, diameter - 1)
   }
 }
 
-proof fn slice_area(defects: [Defect], section: Section, position: Int, core: Int, degrees: Int) {
+proof fn slice_area(
+  defects: [Defect],
+  section: Section,
+  position: Int,
+  damage: Damage,
+  degrees: Int,
+) {
   require section.from <= position < section.to
-  require degrees >= 0 and core >= 0 and is_widest_core(defects, position, core)
+  require degrees >= 0 and shows_rot(defects, position, damage)
 
   spec widest = max(section.butt, section.top)
   spec split = split_degrees(defects, position, degrees)
   claim range_list(0, degrees)
       .sum(bearing => spoiled_in_sector(defects, section, position, bearing, widest))
     == split * sector(section, position)
-      + (degrees - split) * sector_within(section, position, core)
+      + (degrees - split) * rot_within(section, damage, position, widest)
 
   if degrees > 0 {
-    slice_area(defects, section, position, core, degrees - 1)
-    sector_area(defects, section, position, core, degrees - 1, widest)
+    slice_area(defects, section, position, damage, degrees - 1)
+    sector_area(defects, section, position, damage, degrees - 1, widest)
     sector_fits(section, position)
-    if widest <= core { round_sector_grows(section, widest, core) }
+  }
+}
+
+proof fn rot_adds_up(section: Section, damage: Damage, position: Int) {
+  require section.from <= position < section.to
+
+  spec widest = max(section.butt, section.top)
+  claim rot_before(section, damage, position + 1) - rot_before(section, damage, position)
+    == rot_within(section, damage, position, widest)
+
+  sector_fits(section, position)
+  if widest <= damage.core { round_sector_grows(section, widest, damage.core) }
+  if damage.shell is some(inside) and widest <= inside {
+    round_sector_grows(section, widest, inside)
   }
 }
 
@@ -143,7 +197,7 @@ proof fn stretch_is_uniform(
   to: Int,
 ) {
   require section.from <= from <= to <= section.to and is_stretch(defects, from, to)
-  require is_widest_core(defects, from, damage.core)
+  require shows_rot(defects, from, damage)
   require damage.split == split_degrees(defects, from, 360)
   claim spoiled_before(defects, section, to) - spoiled_before(defects, section, from)
     == damaged_parts(section, damage, from, to)
@@ -151,7 +205,8 @@ proof fn stretch_is_uniform(
   if to > from {
     stretch_is_uniform(defects, section, damage, from, to - 1)
     splits_continue(defects, from, to, 360)
-    slice_area(defects, section, to - 1, damage.core, 360)
+    slice_area(defects, section, to - 1, damage, 360)
+    rot_adds_up(section, damage, to - 1)
   }
 }
 

@@ -143,6 +143,7 @@ data Damage { core: Size, shell: Size?, split: Size } where split <= full_circle
 
 fn damage_at(defects: [Defect], position: Centimeters) -> Damage {
   claim is_widest_core(defects, position, result.core)
+  claim is_deepest_shell(defects, position, result.shell)
   claim result.split == split_degrees(defects, position, 360)
 
   var core: Size = 0, shell: Size? = none, is_split = [false; full_circle]
