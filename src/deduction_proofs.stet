@@ -266,3 +266,58 @@ proof fn loss_is_bounded(defects: [Defect], section: Section, end: Int) {
     slice_is_bounded(defects, section, end - 1)
   }
 }
+
+// A cell that some defects spoil is still spoiled when there are more.
+pub proof fn more_defects_spoil_more(fewer: [Defect], more: [Defect], section: Section) {
+  require every defect in fewer { more.has(defect) }
+  claim spoiled_cells(fewer, section) <= spoiled_cells(more, section)
+
+  loss_grows(fewer, more, section, section.to)
+}
+
+proof fn loss_grows(fewer: [Defect], more: [Defect], section: Section, end: Int) {
+  require every defect in fewer { more.has(defect) }
+  claim spoiled_before(fewer, section, end) <= spoiled_before(more, section, end)
+
+  if end > section.from {
+    loss_grows(fewer, more, section, end - 1)
+    slice_loss_grows(fewer, more, section, end - 1)
+  }
+}
+
+proof fn slice_loss_grows(fewer: [Defect], more: [Defect], section: Section, position: Int) {
+  require every defect in fewer { more.has(defect) }
+  claim spoiled_in_slice(fewer, section, position) <= spoiled_in_slice(more, section, position)
+
+  spec widest = max(section.butt, section.top)
+  prove every bearing in range_list(0, 360) {
+    spoiled_in_sector(fewer, section, position, bearing, widest)
+      <= spoiled_in_sector(more, section, position, bearing, widest)
+  } by {
+    sector_loss_grows(fewer, more, section, position, bearing, widest)
+  }
+
+  sum_le(
+    range_list(0, 360),
+    bearing => spoiled_in_sector(fewer, section, position, bearing, widest),
+    bearing => spoiled_in_sector(more, section, position, bearing, widest),
+  )
+}
+
+proof fn sector_loss_grows(
+  fewer: [Defect],
+  more: [Defect],
+  section: Section,
+  position: Int,
+  bearing: Int,
+  diameter: Int,
+) {
+  require every defect in fewer { more.has(defect) }
+  claim spoiled_in_sector(fewer, section, position, bearing, diameter)
+    <= spoiled_in_sector(more, section, position, bearing, diameter)
+
+  if diameter > 0 {
+    sector_loss_grows(fewer, more, section, position, bearing, diameter - 1)
+    round_sector_grows(section, diameter - 1, diameter)
+  }
+}

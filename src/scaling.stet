@@ -1,5 +1,5 @@
 // Scales one log by the book: its volumes, and whether it's paid for.
-import ./deductions { all_cells, gross_wood, spoiled_cells, spoiled_parts }
+import ./deductions { all_cells, gross_wood, more_defects_spoil_more, spoiled_cells, spoiled_parts }
 import ./handbook { Handbook, Percent }
 import ./logs { Timber, Volume }
 import ./sections { Section, divide }
@@ -136,4 +136,50 @@ pub fn scale(book: Handbook, timber: Timber) -> Scale {
 
   paid = if verdict is :accepted { sound } else { Volume(0) }
   Scale { gross: to_volume(gross, 1), sound, sound_percent, verdict, paid }
+}
+
+// **A defect never helps.** Adding shells or other defects to a log, anywhere in its list, leaves
+// its gross volume as it was, and never raises what it's paid.
+pub proof fn more_defects_never_pay_more(book: Handbook, timber: Timber, worse: Timber) {
+  require worse.length == timber.length, worse.butt == timber.butt, worse.top == timber.top
+  require every defect in timber.defects { worse.defects.has(defect) }
+  claim scale(book, worse).gross == scale(book, timber).gross
+  claim scale(book, worse).paid <= scale(book, timber).paid
+
+  spec sections = divide(book, timber).sections
+  spec unit = common_parts_per_unit(sections)
+  prove identical(divide(book, worse).sections, sections)
+  prove every section in sections {
+    lost_parts(timber, section, unit) <= lost_parts(worse, section, unit)
+  } by {
+    more_defects_spoil_more(timber.defects, worse.defects, section)
+  }
+
+  sum_le(
+    sections,
+    section => lost_parts(timber, section, unit),
+    section => lost_parts(worse, section, unit),
+  )
+
+  spec whole_parts = sections.sum(section => all_cells(section)) * unit
+  rounding_keeps_order(
+    scale(book, worse).sound,
+    whole_parts - sections.sum(section => lost_parts(worse, section, unit)),
+    scale(book, timber).sound,
+    whole_parts - sections.sum(section => lost_parts(timber, section, unit)),
+    unit,
+  )
+}
+
+proof fn rounding_keeps_order(
+  low: Volume,
+  fewer: Int,
+  high: Volume,
+  more: Int,
+  parts_per_unit: Int,
+) {
+  require fewer <= more and parts_per_unit >= 1
+  require is_nearest_volume(low, fewer, parts_per_unit),
+    is_nearest_volume(high, more, parts_per_unit)
+  claim low <= high
 }

@@ -179,6 +179,17 @@ test "the exact sound share decides, for any log and handbook" (other: Handbook,
   }
 }
 
+test "adding a shell leaves the gross volume, and never raises the pay" (
+  other: Handbook,
+  log: Flawed,
+) {
+  for rules in [book, other] {
+    before = scale(rules, Flawed { ..log, shell_ends: none }.timber())
+    after = scale(rules, log.timber())
+    expect after.gross == before.gross and after.paid <= before.paid
+  }
+}
+
 test "a log is paid if only its thin half is split, and rejected if its thick half is" (
   thin: Stout,
   taper: Stout,
