@@ -54,6 +54,13 @@ test "the largest log's defects fit, in one section or in two of different lengt
   expect scaled.sound_percent == Percent(50) and scaled.verdict == :accepted
 }
 
+test "the largest log's core and shell fit, where they meet" {
+  coarse = Handbook { ..book, trim_cm: 0, max_section_cm: 20_000, diameter_step_mm: 13_333 }
+  defects = [Shape.core(20_000), Shape.shell(1)].map(shape => Defect { from: 0, to: 20_000, shape })
+  scaled = scale(coarse, Timber { length: 20_000, butt: 20_000, top: 20_000, defects })
+  expect scaled.sound == 0 and scaled.verdict == :too_defective
+}
+
 fn circle(diameter_mm: Int) -> F64 { pi * (F64(diameter_mm) / 2000.0).powi(2) }
 
 // A plain model in floats and meters, which looks at each degree of each centimeter.

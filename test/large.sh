@@ -34,6 +34,15 @@ test "$(awk '/^T[0-9]/ { sum += $6 } END { printf "%.2f", sum }' statements)" = 
 test "$(awk -F, 'NR > 1 { logs += $2 + $5 + $7; wood += $3 + $6; money += $4 }
   END { printf "%d %d %.4f %.2f", NR - 1, logs, wood, money }' crews.csv)" = "997 200000 $paid $owed"
 
+# With a shell on every log, the book pays less for the same gross wood, and the old routine the same.
+awk -F, 'NR == 1 { print; next } { print $0 ";shell 50-" $4 "cm " $6 - NR % 40 "mm" }' season.csv > burnt.csv
+"$PROGRAM" measure "$book" burnt.csv > burnt_tickets
+"$PROGRAM" compare "$book" burnt.csv > burnt_loads
+awk '/^[0-9]/ { print $3, $6 }' tickets > before
+awk '/^[0-9]/ { print $3, $6 }' burnt_tickets | paste before - |
+  awk '$1 != $3 || $2 < $4 { bad++ } $2 > $4 { less++ } END { exit bad || less < 190000 }'
+test "$(awk '/^Total/ { print $4, $7 }' burnt_loads)" = "$(awk '/^Total/ { print $4, $7 }' loads)"
+
 # This makes 20,000 sections, with 200 wedges that all spoil the same quarter of the log.
 cat > fine.json <<'END'
 {"trim_cm": 0, "length_step_cm": 1, "max_section_cm": 1, "diameter_step_mm": 1,
@@ -49,6 +58,16 @@ awk 'BEGIN {
 grep -q 'To pay: 47123.8898 m³' working
 "$PROGRAM" compare fine.json giant.csv > loads
 grep -q '^Total  *1  *47123.8898  *0.0000 ' loads
+
+# Here 200 shells lie within one another, and the deepest leaves 81% of the log.
+awk 'BEGIN {
+  print "load,log,length_cm,butt_mm,top_mm,defects"
+  printf "A,1,20000,20000,20000,"
+  for (n = 0; n < 200; n++) printf "shell %d-20000cm %dmm;", n, 18000 + n
+}' > giant.csv
+
+"$PROGRAM" explain fine.json giant.csv A 1 > working
+grep -q 'To pay: 50893.8010 m³' working
 
 # A million of the largest logs at the highest price come to more cents than 64 bits can count.
 cat > coarse.json <<'END'
