@@ -8,6 +8,7 @@
 2. Is text such as `Shell 12-3`, with no unit, a shell in the wrong column? We take it for a name in
    the `load`, `log` and `crew` columns, so that such tallies get the same answers as before. In any
    other column it refuses the tally, as `Core 12-3` does, since it may be a badly written shell.
+   So a note such as `Shell 24-7 station`, which used to be ignored, now has to be reworded.
 
 ## Rules that must always hold
 1. Wood spoiled by two defects is deducted only once.
@@ -65,10 +66,12 @@
 - A log that the old routine culls, on its rounded diameter or on the exact one, has zero under
   Rounding, in `compare` and in `chart`. One whose diameter rounds to zero is a cull only if it has
   a core.
-- The old routine is given each log without its shells, so what they cost shows under Defects.
+- A defect that can't be read is refused with an example: of a shell if it begins with that word,
+  and otherwise of a core and a wedge.
 - In a comparison, Taper is the old routine's unrounded gross volume less the book's, or nothing
   for a log that the book rejects as too defective. So it also holds any difference in trim, and the
-  handbook's own rounding. Defects is what's left after Rounding and Taper.
+  handbook's own rounding. Defects is what's left after Rounding and Taper, so it holds what shells
+  cost.
 - The chart classes a log by its measured length and the mean of its measured ends. A class includes
   its lower bound. Its percentage is of the class's whole book volume, and is "n/a" if that's zero.
   A dot in a grid means that there are no such logs. Each column of bars has its own scale.

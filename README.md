@@ -1,10 +1,10 @@
 # Log Volumes by the Book
 
 `logvol` works out what harvest crews are paid for. It follows a measuring handbook, dividing each
-log into tapered sections and trim, and deducting rotten cores and split wedges where they lie. It
-grades the logs, and writes each crew a statement in money. It can also run the company's old C
-routine on the same logs, and show which sizes that one favored. The old routine, in legacy/, was
-written from the spec's description of it.
+log into tapered sections and trim, and deducting rotten cores, split wedges and charred or rotten
+shells where they lie. It grades the logs, and writes each crew a statement in money. It can also
+run the company's old C routine on the same logs, and show which sizes that one favored. The old
+routine, in legacy/, was written from the spec's description of it.
 
 ## Running it
 Building needs a C compiler. Keep the folder tmp/logvol.foreign beside the program.
@@ -120,6 +120,16 @@ pith. A wedge reaches from pith to bark, and runs clockwise between two bearings
 30 degrees wide. Put `;` between defects. One that's found in another column, as it would be after a
 comma, refuses the tally.
 
+A shell is charred or rotten wood under the bark, and is written like `shell 0-150cm 240mm`. The
+figure is the diameter inside the damage, as it's measured on a cut end. As for a core, it can be
+from 1 mm to that of the log's wider end.
+- Each centimeter of a shell costs the wood outside a cylinder of that diameter, or nothing where
+  the log is no wider than that. On a 300 mm log with no taper, a 240 mm shell along half of the
+  paid length takes 18%. Wood that's also in another defect is deducted only once.
+- It shows under Defects, and counts toward the sound share, rejection and the grade. A grade's
+  diameter and the taper check still use the measured ends.
+- The old routine never knew of shells, so `compare` and `chart` give it each log without them.
+
 Names that differ only in capitals or leading zeros, such as `T1` and `t01`, look alike. A tally is
 refused if it has two look-alike loads, or two look-alike tags in one load.
 
@@ -133,16 +143,19 @@ logs that `measure` prints on its last line.
 For every handbook and log:
 - Wood spoiled by two defects is deducted only once. A section's deduction is just the wood that at
   least one defect reaches, and is never more than the section holds. That wood follows the
-  taper: each centimeter has the area at its middle, a core stops at that centimeter's bark, and the
-  centimeters add up to the section's gross volume.
+  taper: each centimeter has the area at its middle, a core stops at that centimeter's bark, a shell
+  is what lies between its diameter and that bark, and the centimeters add up to the section's gross
+  volume.
+- Adding a shell, or any other defect, never changes a log's gross volume, and never raises the
+  volume that the book pays.
 - A log's sections lie end to end, follow its taper, and with the trim add up exactly to its
   measured length. The trim is less than one step over the handbook's.
 - A section's diameters are rounded once, in the handbook's way, even when they're halfway.
 - A log is rejected as too defective when the unrounded sound share of its sections is below the
   threshold, and only then. An accepted log is paid its sound volume, to the nearest 0.0001 m³.
 - Once a row has been split into cells, its log has as many defects as its `defects` cell lists, and
-  none runs past its end. A core's width is accepted just when it's from 1 mm to that of the log's
-  wider end.
+  none runs past its end. A core's or a shell's diameter is accepted just when it's from 1 mm to
+  that of the log's wider end.
 - The name of a load, a log, a crew or a grade is never blank.
 - A tally that's accepted has no two look-alike loads, and no two look-alike tags in one load. Which
   names look alike is only tested, as is that a tally with no such pair is accepted.
@@ -169,8 +182,8 @@ For `pay`, with any rates:
 
 ## What's only tested
 - The rest of reading the files: that every row becomes a log, how a name is tidied, and each
-  defect's place and bearings. Generated tallies are written out and read back, and so are ones with
-  blank rows, stray quotes, misplaced defects, and disguised or look-alike names.
+  defect's kind, place and bearings. Generated tallies are written out and read back, and so are
+  ones with blank rows, stray quotes, misplaced defects, and disguised or look-alike names.
 - That each log is read with the crew in its own row, how the rates' figures are read, and that good
   rates and crews are accepted.
 - All printing and drawing. What `measure` and `explain` print is read back for generated logs.
@@ -178,9 +191,9 @@ For `pay`, with any rates:
 - That a log goes in the right load and size class, and a difference under the right cause.
 - The constant that turns exact units into cubic meters, and that sections are as few and as equal
   as they can be.
-- The old routine, in legacy/. It runs in a sandbox, and the number and range of its answers are
-  checked on every call.
+- The old routine, in legacy/, and that it's given no shells. It runs in a sandbox, and the number
+  and range of its answers are checked on every call.
 
 Arithmetic overflow is checked at run time. Three million logs take about 5 seconds and 1.1 GB, or
 1.4 GB if each is a load of its own. `pay` takes 1.2 GB, or up to 8 seconds and 2.3 GB if each log
-has a row of its own.
+has a row of its own. A shell on every log adds about a second and 0.4 GB.
