@@ -296,12 +296,6 @@ proof fn slice_loss_grows(fewer: [Defect], more: [Defect], section: Section, pos
   } by {
     sector_loss_grows(fewer, more, section, position, bearing, widest)
   }
-
-  sum_le(
-    range_list(0, 360),
-    bearing => spoiled_in_sector(fewer, section, position, bearing, widest),
-    bearing => spoiled_in_sector(more, section, position, bearing, widest),
-  )
 }
 
 proof fn sector_loss_grows(
@@ -318,6 +312,5 @@ proof fn sector_loss_grows(
 
   if diameter > 0 {
     sector_loss_grows(fewer, more, section, position, bearing, diameter - 1)
-    round_sector_grows(section, diameter - 1, diameter)
   }
 }
