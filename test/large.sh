@@ -34,8 +34,9 @@ test "$(awk '/^T[0-9]/ { sum += $6 } END { printf "%.2f", sum }' statements)" = 
 test "$(awk -F, 'NR > 1 { logs += $2 + $5 + $7; wood += $3 + $6; money += $4 }
   END { printf "%d %d %.4f %.2f", NR - 1, logs, wood, money }' crews.csv)" = "997 200000 $paid $owed"
 
-# With a shell on every log, the book pays less for the same gross wood, and the old routine the same.
-awk -F, 'NR == 1 { print; next } { print $0 ";shell 50-" $4 "cm " $6 - NR % 40 "mm" }' season.csv > burnt.csv
+# With a shell on every log, the book pays less for the same gross wood. The old pay is the same.
+awk -F, 'NR == 1 { print; next } { print $0 ";shell 50-" $4 "cm " $6 - NR % 40 "mm" }' \
+  season.csv > burnt.csv
 "$PROGRAM" measure "$book" burnt.csv > burnt_tickets
 "$PROGRAM" compare "$book" burnt.csv > burnt_loads
 awk '/^[0-9]/ { print $3, $6 }' tickets > before
