@@ -140,55 +140,60 @@ A tally has no closing count, so a file that was cut short may go unnoticed. Che
 logs that `measure` prints on its last line.
 
 ## What's proved
+The proofs of volumes and money begin with the logs as they were read, and end before anything is
+printed. Most of reading, and all of printing, is only tested.
+
 For every handbook and log:
-- Wood spoiled by two defects is deducted only once. A section's deduction is just the wood that at
-  least one defect reaches, and is never more than the section holds. That wood follows the
-  taper: each centimeter has the area at its middle, a core stops at that centimeter's bark, a shell
-  is what lies between its diameter and that bark, and the centimeters add up to the section's gross
-  volume.
+- Wood spoiled by two defects is deducted only once. A section loses just the wood that at least one
+  defect reaches, and never more than it holds. That wood follows the taper between the section's
+  rounded diameters, a centimeter at a time.
 - Adding a shell, or any other defect, never changes a log's gross volume, and never raises the
-  volume that the book pays.
+  volume that the book pays. It can still raise the money, if a later grade has a higher price.
 - A log's sections lie end to end, follow its taper, and with the trim add up exactly to its
   measured length. The trim is less than one step over the handbook's.
 - A section's diameters are rounded once, in the handbook's way, even when they're halfway.
 - A log is rejected as too defective when the unrounded sound share of its sections is below the
   threshold, and only then. An accepted log is paid its sound volume, to the nearest 0.0001 m³.
-- Once a row has been split into cells, its log has as many defects as its `defects` cell lists, and
-  none runs past its end. A core's or a shell's diameter is accepted just when it's from 1 mm to
-  that of the log's wider end.
-- The name of a load, a log, a crew or a grade is never blank.
-- A tally that's accepted has no two look-alike loads, and no two look-alike tags in one load. Which
-  names look alike is only tested, as is that a tally with no such pair is accepted.
 - In `measure`, each log is in its own load, once. Each total is the sum of its logs' volumes, and
-  the loads' pay adds up to the whole tally's. Putting those figures on the ticket is only tested.
-- In a comparison, each log's book volume is the same whatever the old routine answers. The loads'
-  log counts, book volumes and old volumes add up to the whole tally's, and so do the size classes'.
-  Every figure for a load, a class or the whole tally, including each cause, is the sum of its own
-  logs'. The three causes add up to the difference, since Defects is what the other two leave.
+  the loads' pay adds up to the whole tally's.
+- In `compare` and `chart`, the old routine can't change a log's book volume. Each count and volume
+  for a load, a size class or the whole tally is the sum of its own logs'. The loads' log counts,
+  book volumes and old volumes add up to the whole tally's, and so do the classes'.
+- Rounding, Taper and Defects add up to the difference, since Defects is what the other two leave.
 
 For `pay`, with any rates:
-- Each log is rejected, held or paid by the four rules above, with its taper and its sound share
-  compared exactly.
-- Every log that was read is paid, held or rejected once, under its own crew. The paid and held
-  volumes add up exactly to what `measure` pays.
+- Each log is rejected, held or paid by the four rules under "Paying crews", with its taper and its
+  sound share compared exactly.
+- Every log is paid, held or rejected once, under its own crew. The paid and held volumes add up
+  exactly to what `measure` pays for the same logs.
 - A crew has one row for each load and grade in which it has paid logs. The row has just those logs,
   at that grade's price, and its amount is their volume times the price, rounded half up to a cent.
   The rows' amounts add up exactly to the crew's, and the crews' to the total.
 - A crew's money is the same in any two tallies that have the same logs of that crew, whatever their
   order and whatever other crews brought. The code that works it out can't call the old routine.
-- An accepted tally has no two look-alike crews, and no log twice, even under different crews.
-  Accepted rates have a grade, no two look-alike names, and no grade whose minimums are each at
-  least those of one earlier grade.
+
+For files that are accepted:
+- The name of a load, a log, a crew or a grade is never blank.
+- No two loads look alike, and no load has the same tag twice or two that look alike, even under
+  different crews. In `pay`, no two crews look alike.
+- A row's log has as many defects as its `defects` cell lists. None runs past the log's end, and no
+  core or shell is wider than the log's wider end.
+- The rates have at least one grade, and no two names that look alike. No grade has minimums that
+  are each at least those of one earlier grade.
 
 ## What's only tested
-- The rest of reading the files: that every row becomes a log, how a name is tidied, and each
-  defect's kind, place and bearings. Generated tallies are written out and read back, and so are
-  ones with blank rows, stray quotes, misplaced defects, and disguised or look-alike names.
-- That each log is read with the crew in its own row, how the rates' figures are read, and that good
-  rates and crews are accepted.
+- The rest of reading the files: that good files are accepted, that every row becomes a log with
+  its own crew, each defect's kind, place and size, and the figures in the handbook and the rates.
+  Generated tallies are written out and read back.
+- Noticing stray quotes, and defects in the wrong column. Both checks can miss: ditto marks in a row
+  that lacks a comma can hide a log, and a defect in the middle of a note is ignored.
+- How a name is tidied, and which names look alike. A log that's entered again under a name that
+  doesn't look alike is paid twice.
 - All printing and drawing. What `measure` and `explain` print is read back for generated logs.
   What `pay` prints, and in which order, is compared with a plain model.
-- That a log goes in the right load and size class, and a difference under the right cause.
+- In `compare` and `chart`: that a log goes in the right load and size class with its own old
+  volume, that a difference goes under the right cause, the percentages, and which class the chart
+  calls most favored.
 - The constant that turns exact units into cubic meters, and that sections are as few and as equal
   as they can be.
 - The old routine, in legacy/, and that it's given no shells. It runs in a sandbox, and the number
