@@ -73,3 +73,70 @@ wrong volume or amount for a log that was read. Everything below uses the sample
    sound and then 20.00, a clean log earns 1.41, and 4.64 with `shell 0-200cm 240mm`.
 7. **`compare` can panic within the limits,** though on no real tally: 1.6 million logs of 200 m by
    20 m that shells reject, beside one twig that's paid, under a handbook with no trim.
+
+## 2027-01-09, second review, at 037c8d9
+The code is the same as in the review above, so its findings still stand.
+
+**Tried.** I looked where that review didn't. A separate model, given `measure`'s volumes, agreed
+with every row of `compare` and every row, bar, grid and finding of `chart`, on 11,310 random logs
+under 400 handbooks and various class widths. I compared the reader with another CSV reader on
+20,000 damaged tallies, and tried odd headings, numbers in JSON, command lines, closed streams and a
+missing logvol.foreign. Nothing was slow: 16,384 columns, a million blank rows, 5,000 grades,
+sections of 1 cm, or six million logs in `compare` (10 s). I found no panic, and no wrong volume or
+amount for a log that was read. Everything below uses the sample handbook and rates.
+
+### Bugs, worst first
+Bugs 1 and 2 are new ways to the harm of bugs 2 and 1 above, so mend each pair together.
+
+**1. Ditto marks hide a log, with no comma missing, if one of their rows has a wrapped cell.**
+
+    crew,load,log,length_cm,butt_mm,top_mm,defects,note
+    West,A,1,410,300,300,,wet
+    West,A,2,410,300,300,"core 0-100cm 80mm;
+    wedge 0-100cm 0-30deg","
+    East,A,3,410,300,300,,"
+
+- Right: refuse the tally, as ditto marks do when no cell is wrapped. Every log counts once (rules 5
+  and 8). With `wet` for each ditto mark, East is paid 5.23.
+- Did: `pay --csv` exits with 0 and lists only West. Log 3 and its crew are gone, with no warning.
+- A two-line note before a column of ditto marks does the same in `measure`. README.md admits this
+  loss only for a row that lacks a comma.
+
+**2. A log that the book rejects turns the chart's finding, with no shell in the tally.**
+
+    load,log,length_cm,butt_mm,top_mm,defects
+    A,1,410,255,245,
+    A,2,310,405,295,
+    A,3,310,405,295,wedge 0-145cm 0-360deg
+
+- Right: rounding most favored 25-30 cm, at +8.16%. It added under 6% to each of the 35-40 cm logs,
+  and without the wedge `chart` gives that class +5.66%.
+- Did: "the old rounding most favored 35-40 cm (2 logs), at +8.59%".
+- With only log 3 and a clean `A,1,410,300,300,`, it says that "the old rounding favored no class",
+  while `compare` shows +0.0087 under Rounding.
+- On the sample tally, changing only `min_sound_percent` to 90 moves the finding by length from
+  10-12 m to 6-8 m. The old routine never sees the handbook, and Rounding stays at +2.5246.
+- As before, the figures follow NOTES.md's rule for percentages, so that rule is in question too.
+
+**3. Columns that should be ignored can refuse a good tally.**
+- Input: a clean log, `A,1,410,300,300,`, with two more columns that are both headed `note`. Or the
+  same log with a `crew` of `Core 2-North`.
+- Right: `measure` pays 0.2827 m³. README.md says that other columns are ignored, and that every
+  command but `pay` ignores the crew. `Core 2-North` is a name, as `Shell 1-2` is there.
+- Did: exits with 1. It says "two columns have the same name", without saying which, or that the
+  crew's name is a defect that "belongs in the defects column".
+
+### Gaps for the owner to decide
+1. **A slip in the length is paid in full.** `4100` for `410`, on a 300-280 mm log, earns 50.02 and
+   not 4.89. Nothing holds a 41 m log, and the longer length loosens the taper check too.
+2. **The old routine culls some logs that are exactly half sound, by floating-point error.** With
+   `wedge 0-400cm 0-90deg; wedge 0-400cm 180-270deg` on a 410 cm log with no taper, it pays at 210
+   and 240 mm, but not at 220 or 230 mm. `compare` shows -100% under Defects for those, as if size
+   mattered. legacy/ was written from the spec, so the company's own routine may not do this.
+3. **A control character makes a new name.** Tag `7`, and `7` with a DEL after it, are both paid. A
+   file that ends in `West` and DOS's Ctrl-Z pays a crew `West�`. Two crews that differ only in a
+   control character get two rows with the same name in `pay --csv`.
+4. **Tags `7` and `7.0` are both paid,** though `410.0` is read as 410 in a column of numbers. An
+   export that writes numbers that way can do the same to tags.
+5. **`measure` and `pay` won't start without logvol.foreign,** though neither uses the old routine.
+   They exit with 2, which README.md gives for a bad command line.
