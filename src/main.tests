@@ -430,6 +430,38 @@ test "bad input is named, and nothing is printed" with scenarios {
   })
 }
 
+const joined_rows = "a cell has both a line break and a comma: write out any ditto marks, "
+  + "or take the commas or the line breaks out of that cell"
+
+test "ditto marks don't hide a log when one of their rows lacks a comma" with scenarios {
+  tally = """
+    load,log,length_cm,butt_mm,top_mm,defects,note
+    A,1,410,300,300,,wet
+    A,2,410,300,300,,"
+    A,3,410,300,300,"
+
+    """
+  with_tool(() => {
+    write_file("tally.csv", tally)
+    expect run_command("measure book.json tally.csv") == refusal("tally.csv, line 3: {joined_rows}")
+  })
+}
+
+test "ditto marks don't hide a crew when one of their rows has a wrapped cell" with scenarios {
+  tally = """
+    crew,load,log,length_cm,butt_mm,top_mm,defects,note
+    West,A,1,410,300,300,,wet
+    West,A,2,410,300,300,"core 0-100cm 80mm;
+    wedge 0-100cm 0-30deg","
+    East,A,3,410,300,300,,"
+
+    """
+  with_tool(() => {
+    write_file("tally.csv", tally)
+    expect run_command("{pay_command} --csv") == refusal("tally.csv, line 3: {joined_rows}")
+  })
+}
+
 test "every command refuses a tally with look-alike names" with scenarios {
   command = each("measure", "compare", "chart", "explain")
   arguments = "{command} book.json tally.csv{if command == "explain" { " T1 7" } else { "" }}"

@@ -233,6 +233,11 @@ test "a note may have commas and several lines" {
   expect parse("{noted_header}{rows}").size == 2
 }
 
+test "a heading may be wrapped over two lines" {
+  heading = "{header.trim()},\"Felling\ndate\",species,block,driver,truck,note"
+  expect problem_in("{heading}\nA,1,410,300,300,,2027-01-08,pine,B4,Ann,7,") == "none"
+}
+
 test "a defect that follows a comma isn't lost in the next column" {
   heading = "{header.trim()},{each("", "notes")}"
   expect problem_in("{heading}\nA,1,410,300,260,core 0-100cm 50mm, wedge 0-400cm 0-300deg")
