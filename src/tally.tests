@@ -228,6 +228,67 @@ test "wherever two quotes are typed, a tally is refused or has every log" {
   expect entries.size == 3
 }
 
+// Every way to type a log's row with one ditto mark, in a tally with `width` columns. The row may
+// stop short, at any cell after the log's diameters.
+fn rows_with_ditto(tag: Int, width: Size, defects: Str) -> List<Text> {
+  var whole: List<Text> = ["A", "{tag}", "410", "300", "260", defects], rows = List<Text>()
+  whole.grow_to(width, "")
+  for typed in 5..=width {
+    for at in 0..typed {
+      var cells = copy whole[..typed]
+      cells[at] = "\""
+      rows.push(cells.join(","))
+    }
+  }
+
+  rows
+}
+
+test "ditto marks never hide a log, however their rows are typed" {
+  width = each(6, 7, 9, 11)
+  defects = each("", "\"core 0-100cm 80mm;\nwedge 0-100cm 0-30deg\"")
+  (between, logs) =
+    each(("\n", 2), ("\r\n", 2), ("\r", 2), ("\n\n", 2), ("\nB,1,410,300,260,\n", 3))
+  heading = "{header.trim()}{",".repeat(width - 6)}"
+  second_rows = rows_with_ditto(2, width, defects)
+  for first in rows_with_ditto(1, width, defects) {
+    for second in second_rows {
+      entries = parse("{heading}\n{first}{between}{second}") catch _ { continue }
+      expect entries.size == logs
+    }
+  }
+}
+
+test "a ditto mark among the headings doesn't hide the first log" {
+  for row in rows_with_ditto(1, 7, "") {
+    entries = parse("{header.trim()},\"\n{row}") catch _ { continue }
+    expect entries.size == 1
+  }
+}
+
+table Piece | written: Str | breaks_line: Bool {
+  word      | "wet"        | false
+  space     | " "          | false
+  quote     | "\"\""       | false
+  comma     | ","          | false
+  lf        | "\n"         | true
+  cr_lf     | "\r\n"       | true
+  cr        | "\r"         | true
+}
+
+test "a heading or a cell may have line breaks or commas, but not both" (pieces: List<Piece>) {
+  cell = "\"{pieces.map(piece => piece.written).join("")}\""
+  (text, line) = each(
+    ("\n{header.trim()},{cell}\nA,1,410,300,260,,", 2),
+    ("{noted_header}A,1,410,300,260,\"\n\",\"wet, bent\"\nA,2,410,300,260,\"\n\",{cell}", 4),
+  )
+  if pieces.has(:comma) and pieces.any(piece => piece.breaks_line) {
+    expect problem_in(text).starts_with("{line}: a cell has both a line break and a comma")
+  } else {
+    expect problem_in(text) == "none"
+  }
+}
+
 test "a note may have commas and several lines" {
   rows = "A,1,410,300,260,,\"wet, bent,\nburnt, old\n\nsee Ann\"\nA,2,410,300,260,,\n"
   expect parse("{noted_header}{rows}").size == 2
