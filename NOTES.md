@@ -9,6 +9,10 @@
    the `load`, `log` and `crew` columns, so that such tallies get the same answers as before. In any
    other column it refuses the tally, as `Core 12-3` does, since it may be a badly written shell.
    So a note such as `Shell 24-7 station`, which used to be ignored, now has to be reworded.
+3. May one kind of cell with no comma be refused too? The rule about line breaks and commas misses a
+   ditto mark that ends one row with another that begins the next, if the two rows together have as
+   many cells as the headings. That would break rules 5, 8 and 13, so we kept those, and refuse a
+   cell that could be such a pair. README.md describes it.
 
 ## Rules that must always hold
 1. Wood spoiled by two defects is deducted only once.
@@ -28,6 +32,7 @@
 11. Adding a shell to a log never changes its gross volume, and never raises the volume that the
     book pays.
 12. A tally with no shell gets the same answers as it did before there were shells, as quickly.
+13. Ditto marks never hide a log: it's counted, or the tally is refused.
 
 ## Other rules
 - Trim is taken once for a log, at its top.
@@ -48,8 +53,8 @@
 - One bad row refuses the whole tally. That includes a tag that's repeated within a load, a defect
   that runs past the end of its log, and a core or a shell that's wider than both ends. Blank rows
   are skipped, wherever they are and however many cells they have.
-- A quoted cell may have several lines. But if two lines of a row each have commas enough for a whole
-  row, it's refused, since stray quotes such as ditto marks would otherwise hide logs.
+- A carriage return alone inside quotes counts as a line break. Stray quotes are reported before any
+  other fault in the headings or the rows.
 - Names of loads, logs, crews and grades that read the same are the same, in the files and on the
   command line. Invisible characters and the spaces around a name are dropped, any gap inside it is
   one space, and it doesn't matter how an accent was typed. Names are printed with their capitals

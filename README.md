@@ -139,6 +139,17 @@ several crews. The other commands ignore that column.
 A tally has no closing count, so a file that was cut short may go unnoticed. Check the number of
 logs that `measure` prints on its last line.
 
+### Ditto marks
+CSV makes one cell of all that lies between two ditto marks (`"`), which could hide a log. So **a
+cell may have line breaks or commas, but not both.** A heading or a cell with both refuses the
+tally, which gives the line where its row begins.
+
+That rule misses two quotes with no comma between them, one in a row's last cell and one in the next
+row's first. The joined row is still refused for its number of cells, unless the two rows together
+lack just enough commas. So one more kind of cell is refused: one that has line breaks, a blank
+first and last line, and four or more cells on each side, as two such ditto marks would make. Two
+such quotes with text beside them, as in `"wet`, can still join two short rows unnoticed.
+
 ## What's proved
 The proofs of volumes and money begin with the logs as they were read, and end before anything is
 printed. Most of reading, and all of printing, is only tested.
@@ -185,8 +196,8 @@ For files that are accepted:
 - The rest of reading the files: that good files are accepted, that every row becomes a log with
   its own crew, each defect's kind, place and size, and the figures in the handbook and the rates.
   Generated tallies are written out and read back.
-- Noticing stray quotes, and defects in the wrong column. Both checks can miss: ditto marks in a row
-  that lacks a comma can hide a log, and a defect in the middle of a note is ignored.
+- That ditto marks never hide a log. One is tried in each cell of two rows, whole or short.
+- Noticing defects in the wrong column. One in the middle of a note is ignored.
 - How a name is tidied, and which names look alike. A log that's entered again under a name that
   doesn't look alike is paid twice.
 - All printing and drawing. What `measure` and `explain` print is read back for generated logs.

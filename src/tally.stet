@@ -101,11 +101,16 @@ spec fn are_spelled_one_way(names: [Name]) -> Bool {
 }
 
 // A named reader skips only empty lines, so this turns each blank row into those. Every other row
-// keeps its line number.
+// keeps its line number. Stray quotes are looked for here, before cells are counted, since a wrong
+// count wouldn't tell anyone what to change.
 fn clear_blank_rows(text: Str) -> Text {
   var reader = csv.reader(text, ','), blank_lines = Set<Int>()
   while reader.next() {
-    if not reader.row.all(cell => cell.is_blank()) { continue }
+    if not reader.row.all(cell => cell.is_blank()) {
+      check_is_one_row(reader.row, reader.line)
+      continue
+    }
+
     line_breaks = reader.row.sum(cell => cell.count("\n"))
     for line in reader.line..=reader.line + line_breaks { blank_lines.add(line) }
   }
@@ -128,10 +133,8 @@ fn read_rows(text: Str, needs_crews: Bool) -> Columns {
   claim if succeeds and needs_crews { result.crews.size == result.entries.size }
 
   var reader = csv.named_reader(text, ',')
-  columns = csv.column_names<Row>()
-  check_is_one_row(reader.names, columns.size, reader.line)
   reader.rename_columns(name => name.trim())
-  for column in columns { check_has_column(reader, column) }
+  for column in csv.column_names<Row>() { check_has_column(reader, column) }
   if needs_crews { check_has_column(reader, "crew") }
 
   var entries = List<Entry>(), seen = SeenNames {}
@@ -142,7 +145,6 @@ fn read_rows(text: Str, needs_crews: Bool) -> Columns {
     invariant every crew in crews { seen_crews.has(crew) }
 
     line = reader.line
-    check_is_one_row(reader.row, reader.names.size, line)
     check_no_stray_defect(reader)
     row = reader.decode<Row>(csv.RecordOptions { trim_cells: true })
     seen.add(row.load, row.log, line)
@@ -222,13 +224,40 @@ fn SeenCrews.add(edit self, crew: Name, line: Int) {
   }
 }
 
+const line_ends = ascii_set("\r\n")
+
 // Two stray quotes, such as ditto marks, make one cell of all that lies between them. That's valid
-// CSV, but unlike a note with several lines, it has more than one line that's as wide as a row.
-fn check_is_one_row(cells: [Text], row_width: Int, line: Int) {
-  if not cells.any(cell => cell.has('\n')) { return }
-  if cells.join(",").lines().count(written => written.split(',').count() >= row_width) > 1 {
-    fail BadLine { line, problem: "a quote on this line takes in the rows below it" }
+// CSV, but if it takes in another row's cells, it has both a line break and a comma.
+fn check_is_one_row(cells: [Text], line: Int) {
+  for at, cell in cells {
+    if cell.find_in(line_ends) is none { continue }
+    if cell.has(',') {
+      fail BadLine {
+        line,
+        problem: "a cell has both a line break and a comma: write out any ditto marks, "
+          + "or take the commas or the line breaks out of that cell",
+      }
+    }
+
+    if could_join_two_logs(cells, at) {
+      fail BadLine {
+        line,
+        problem: "a ditto mark seems to end this row, and another to begin the next: "
+          + "write them out, or take the line breaks out of the cell between them",
+      }
+    }
   }
+}
+
+const cells_in_a_log = 5  // its load, its tag, its length and its two diameters
+
+// A ditto mark that ends one row and another that begins the next have no comma between them. They
+// make a cell whose first and last lines are blank, with a row's other cells on each side.
+fn could_join_two_logs(cells: [Text], at: Size) -> Bool {
+  lines = cells[at].split_in(line_ends)
+  min(at + 1, cells.size - at) >= cells_in_a_log
+    and lines[0].is_blank()
+    and lines[lines.size - 1].is_blank()
 }
 
 // A defect that's written after a comma lands in the next column, where it wouldn't be deducted.

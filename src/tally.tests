@@ -209,7 +209,9 @@ test "names look alike after they're tidied, and in any script" {
 }
 
 const noted_header = "load,log,length_cm,butt_mm,top_mm,defects,notes\n"
-const stray_quote = "a quote on this line takes in the rows below it"
+
+const stray_quote = "a cell has both a line break and a comma: write out any ditto marks, "
+  + "or take the commas or the line breaks out of that cell"
 
 test "ditto marks can't hide a log" {
   notes = "A,1,410,300,260,,wet\nA,2,410,300,260,,\"\nA,3,410,300,260,,\"\n"
@@ -244,6 +246,11 @@ fn rows_with_ditto(tag: Int, width: Size, defects: Str) -> List<Text> {
   rows
 }
 
+fn is_refused_or_has(text: Str, logs: Int) -> Bool {
+  entries = parse(text) catch _ { return true }
+  entries.size == logs
+}
+
 test "ditto marks never hide a log, however their rows are typed" {
   width = each(6, 7, 9, 11)
   defects = each("", "\"core 0-100cm 80mm;\nwedge 0-100cm 0-30deg\"")
@@ -253,16 +260,28 @@ test "ditto marks never hide a log, however their rows are typed" {
   second_rows = rows_with_ditto(2, width, defects)
   for first in rows_with_ditto(1, width, defects) {
     for second in second_rows {
-      entries = parse("{heading}\n{first}{between}{second}") catch _ { continue }
-      expect entries.size == logs
+      expect is_refused_or_has("{heading}\n{first}{between}{second}", logs)
     }
   }
 }
 
 test "a ditto mark among the headings doesn't hide the first log" {
   for row in rows_with_ditto(1, 7, "") {
-    entries = parse("{header.trim()},\"\n{row}") catch _ { continue }
-    expect entries.size == 1
+    expect is_refused_or_has("{header.trim()},\"\n{row}", logs: 1)
+  }
+}
+
+test "a cell with no comma is refused only if it could be two ditto marks between two logs" {
+  // With both extra columns, the note has four cells on each side.
+  (left, right) = (each("", ","), each("", ","))
+  (cell, is_two_marks) =
+    each(("\n", true), (" \r\n\n ", true), ("\nwet\n", true), ("wet\n", false), ("\nwet", false))
+  heading = "{left}load,log,length_cm,note,butt_mm,top_mm,defects{right}"
+  problem = problem_in("{heading}\n{left}A,1,410,\"{cell}\",300,260,{right}")
+  if is_two_marks and left == "," and right == "," {
+    expect problem.starts_with("2: a ditto mark seems to end this row")
+  } else {
+    expect problem == "none"
   }
 }
 
@@ -283,15 +302,21 @@ test "a heading or a cell may have line breaks or commas, but not both" (pieces:
     ("{noted_header}A,1,410,300,260,\"\n\",\"wet, bent\"\nA,2,410,300,260,\"\n\",{cell}", 4),
   )
   if pieces.has(:comma) and pieces.any(piece => piece.breaks_line) {
-    expect problem_in(text).starts_with("{line}: a cell has both a line break and a comma")
+    expect problem_in(text) == "{line}: {stray_quote}"
   } else {
     expect problem_in(text) == "none"
   }
 }
 
-test "a note may have commas and several lines" {
-  rows = "A,1,410,300,260,,\"wet, bent,\nburnt, old\n\nsee Ann\"\nA,2,410,300,260,,\n"
-  expect parse("{noted_header}{rows}").size == 2
+test "a note may have commas or several lines, but not both" {
+  (note, problem) = each(
+    ("wet, bent, burnt, old, see Ann, or Li, or Jo", "none"),
+    ("wet\nburnt\n\nsee Ann", "none"),
+    ("wet, bent,\nburnt, old\n\nsee Ann", "2: {stray_quote}"),
+  )
+  text = "{noted_header}A,1,410,300,260,,\"{note}\"\nA,2,410,300,260,,\n"
+  expect problem_in(text) == problem
+  if problem == "none" { expect parse(text).size == 2 }
 }
 
 test "a heading may be wrapped over two lines" {
@@ -403,7 +428,8 @@ test "a shell with a unit isn't taken for a name, and nor is a core without one"
 
 test "each log keeps its own crew, however that was typed" (harvest: Harvest, disguise: Disguise) {
   entries = entries_of(harvest)
-  crews = ["José 1", "Ng, Li", "007"]
+  is_wrapped = disguise.cell(" ").find_in(line_ends) is not none  // Then it can't have a comma.
+  crews = ["José 1", if is_wrapped { "Ng Li" } else { "Ng, Li" }, "007"]
   var text = "{header.trim()}, crew\n"
   for at, row in csv_of(entries).lines()[1..] {
     text.add("{row},{disguise.cell(crews[at % 3])}\n,,\n")
