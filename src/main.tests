@@ -328,6 +328,19 @@ test "a shell in another column refuses the tally" with scenarios {
   })
 }
 
+test "a shell in the middle of a note refuses the tally" with scenarios {
+  tally = """
+    load,log,length_cm,butt_mm,top_mm,defects,note
+    A,1,410,300,300,,"burnt, shell 0–400cm 150mm"
+    """
+  with_tool(() => {
+    write_file("tally.csv", tally)
+    expect run_command("measure book.json tally.csv") == refusal(
+      "tally.csv, line 2: the defect `burnt, shell 0–400cm 150mm` belongs in the defects column, with `;` between defects"
+    )
+  })
+}
+
 test "compare sets each load beside the old routine's total" with scenarios {
   expected = """
     Load   Logs  Book m³  Old m³  Old - book         %  Rounding    Taper  Defects

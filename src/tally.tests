@@ -367,6 +367,15 @@ test "other columns are ignored, even if they're unnamed or speak of defects" {
   expect parse(",{noted_header}0,A,1,410,300,260,,{note}") == parse("{header}A,1,410,300,260,")
 }
 
+test "a name or a note with no unit isn't taken for a defect" {
+  row = each(
+    "West,A,1,410,300,300,,Shell 24-7 station",
+    "West,Shell 1-2 MMC,1,410,300,300,,",
+    "Core 2-North,A,1,410,300,300,,",
+  )
+  expect problem_in("crew,{noted_header}{row}") == "none"
+}
+
 test "a blank row is skipped, whatever its number of cells" {
   tally = "{header}A,1,410,300,260,\n"
   expect parse(each("{tally}   \n", "{tally},,\n", ",,,,,\n{tally}")) == parse(tally)
