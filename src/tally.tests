@@ -344,6 +344,62 @@ test "whichever cell a defect is in, it's deducted or the tally is refused" (log
   }
 }
 
+test "a defect outside its column is never paid for, whatever is written around it" (
+  log: Felled,
+  before: Text,
+  after: Text,
+) {
+  (heading, row) = ("crew,{noted_header}", "West,A,1,{log.length},{log.butt},{log.top},,")
+  dash = each("-", "–", " to ")
+  for defect in log.timber().defects {
+    text = "{before} {defect_text(defect).replace("-", dash)} {after}"
+    for column in [0, 1, 2, 7] {
+      var cells = row.split(',').map(cell => "{cell}")
+      cells[column] = "\"{text.replace("\"", "\"\"")}\""
+      expect parse("{heading}{cells.join(",")}") fails BadLine { line: 2, .. }
+    }
+  }
+}
+
+// What can come on a word's outer side, between it and its number, and in place of that number.
+// Each has whether it leaves the word counting as part of a defect.
+const edges: List<(Text, Bool)> = [("", true), ("_", true), ("(", true), ("s", false), ("é", false)]
+const gaps: List<(Text, Bool)> = [("", true), (" \u{a0}\n\t", true), ("-", false), ("s ", false)]
+const numbers: List<(Text, Bool)> = [("40", true), ("٧", true), ("#", false)]
+
+fn phrases(words: [Str], join: fn(Str, Str, Str, Str) -> Text) -> List<(Text, Bool)> {
+  var all = List<(Text, Bool)>()
+  for word in words {
+    for (edge, is_edge) in edges {
+      for (gap, is_gap) in gaps {
+        for (number, is_number) in numbers {
+          all.push((join(edge, word, gap, number), is_edge and is_gap and is_number))
+        }
+      }
+    }
+  }
+
+  all
+}
+
+test "a cell is taken for a defect just when it has a kind before a digit, and a unit after one" {
+  kinds =
+    phrases(["core", "Wedge", "SHELL"], (edge, word, gap, number) => edge + word + gap + number)
+  units = phrases(["cm", "MM", "Deg"], (edge, word, gap, number) => number + gap + word + edge)
+  is_kind_first = each(true, false)
+  for (kind, is_kind) in kinds {
+    for (unit, is_unit) in units {
+      cell = if is_kind_first { "{kind}; {unit}" } else { "{unit}; {kind}" }
+      expect problem_in("{noted_header}A,1,410,300,260,,\"{cell}\"")
+        == if is_kind and is_unit {
+          "2: the defect `{cell}` {DefectProblem.stray.message}"
+        } else {
+          "none"
+        }
+    }
+  }
+}
+
 test "a stray defect is noticed even if it's badly written" {
   cell = each(
     "Wedge 0-400cm 0-300deg",
