@@ -5,11 +5,7 @@
    ticket says that a shell's cost is added to the deduction, which would charge that wood twice and
    break rules 1 and 2. We kept the rules, so a shell adds only the wood that nothing else spoils.
    On a 300 mm log, a 240 mm shell and a 90 degree wedge along all of it take 52%, and not 61%.
-2. Is text such as `Shell 12-3`, with no unit, a shell in the wrong column? We take it for a name in
-   the `load`, `log` and `crew` columns, so that such tallies get the same answers as before. In any
-   other column it refuses the tally, as `Core 12-3` does, since it may be a badly written shell.
-   So a note such as `Shell 24-7 station`, which used to be ignored, now has to be reworded.
-3. May one kind of cell with no comma be refused too? The rule about line breaks and commas misses a
+2. May one kind of cell with no comma be refused too? The rule about line breaks and commas misses a
    ditto mark that ends one row with another that begins the next, if the two rows together have as
    many cells as the headings. That would break rules 5, 8 and 13, so we kept those, and refuse a
    cell that could be such a pair. README.md describes it.
@@ -55,6 +51,8 @@
   are skipped, wherever they are and however many cells they have.
 - A carriage return alone inside quotes counts as a line break. Stray quotes are reported before any
   other fault in the headings or the rows.
+- In the rule for a defect in another column, letters, digits and white space may be in any script,
+  and a line break is white space. The message quotes the whole cell.
 - Names of loads, logs, crews and grades that read the same are the same, in the files and on the
   command line. Invisible characters and the spaces around a name are dropped, any gap inside it is
   one space, and it doesn't matter how an accent was typed. Names are printed with their capitals

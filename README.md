@@ -117,8 +117,7 @@ This is a CSV file with these columns, in any order. Others are ignored. Numbers
 
 A defect's place is counted from the butt. A core is a cylinder of the given diameter around the
 pith. A wedge reaches from pith to bark, and runs clockwise between two bearings, so `350-20deg` is
-30 degrees wide. Put `;` between defects. One that's found in another column, as it would be after a
-comma, refuses the tally.
+30 degrees wide. Put `;` between defects.
 
 A shell is charred or rotten wood under the bark, and is written like `shell 0-150cm 240mm`. The
 figure is the diameter inside the damage, as it's measured on a cut end. As for a core, it can be
@@ -149,6 +148,20 @@ row's first. The joined row is still refused for its number of cells, unless the
 lack just enough commas. So one more kind of cell is refused: one that has line breaks, a blank
 first and last line, and four or more cells on each side, as two such ditto marks would make. Two
 such quotes with text beside them, as in `"wet`, can still join two short rows unnoticed.
+
+### Misplaced defects
+A defect in another column, as it would be after a comma, wouldn't be deducted. So in every column
+but `defects`, a row's cell refuses the tally if it has both of these, anywhere:
+- the word `core`, `wedge` or `shell`, followed by a digit
+- a digit, followed by the word `cm`, `mm` or `deg`
+
+Capitals don't matter, white space may come between the word and the digit, and a word has no letter
+directly before or after it. So `burnt, shell 0–400cm 150mm` is refused, and `Shell 24-7 station`
+passes. A harmless note that has both, such as `core 2 is 30 cm long`, has to be reworded.
+
+That rule misses a defect with no unit (`core 0-100 50`), with something between its kind and its
+number (`core: 0-100cm`, `shell at 0-400cm`), in other words (`rot 0-100cm`), or with its kind and
+its units in different cells. That wood is paid as sound.
 
 ## What's proved
 The proofs of volumes and money begin with the logs as they were read, and end before anything is
@@ -197,7 +210,7 @@ For files that are accepted:
   its own crew, each defect's kind, place and size, and the figures in the handbook and the rates.
   Generated tallies are written out and read back.
 - That ditto marks never hide a log. One is tried in each cell of two rows, whole or short.
-- Noticing defects in the wrong column. One in the middle of a note is ignored.
+- That a defect in the wrong column is noticed, by the rule under "Misplaced defects".
 - How a name is tidied, and which names look alike. A log that's entered again under a name that
   doesn't look alike is paid twice.
 - All printing and drawing. What `measure` and `explain` print is read back for generated logs.

@@ -263,32 +263,47 @@ fn could_join_two_logs(cells: [Text], at: Size) -> Bool {
 // A defect that's written after a comma lands in the next column, where it wouldn't be deducted.
 fn check_no_stray_defect(reader: csv.Reader) {
   for at, cell in reader.row {
-    column = reader.names[at]
-    if column == "defects" { continue }
-    for written in cell.split(';') {
-      if begins_like_defect(written) and not is_named_shell(column, written) {
-        fail bad_defect(reader.line, written, :stray)
-      }
+    if reader.names[at] != "defects" and looks_like_defect(cell) {
+      fail bad_defect(reader.line, cell, :stray)
     }
   }
 }
 
-// Looks for a kind and the start of a place, as in `Core 0-`, so that a misspelled defect counts
-// too.
-fn begins_like_defect(text: Str) -> Bool {
-  (start, some(_)) = text.cut('-') else return false
-  [kind, from] = unicode.words(start) else return false
-  kind.lower_ascii() is "core" | "wedge" | "shell" and from.to_u64() is not none
+// Looks for a kind before a digit and a unit after one, anywhere, so that a badly written defect
+// counts too.
+fn looks_like_defect(cell: Str) -> Bool {
+  if cell.size < "core1cm".size { return false }  // This saves reading most cells.
+
+  var has_kind = false, has_unit = false, previous = Token.other, rest = cell
+  while first_token(rest) is some((token, after)) {
+    rest = after
+    if token is :space { continue }
+    has_kind = has_kind or (previous is :kind and token is :digit)
+    has_unit = has_unit or (previous is :digit and token is :unit)
+    previous = token
+  }
+
+  has_kind and has_unit
 }
 
-const digits_and_spaces = ascii_set("0123456789 ")
+type Token = kind | unit | digit | space | other
 
-// A load, a log or a crew could be called `Shell 12-3` before there were shells, and still can be.
-// In those columns, it takes a unit after the numbers to make a shell.
-fn is_named_shell(column: Str, text: Str) -> Bool {
-  (_, some(rest)) = text.cut('-') else return false
-  has_unit = rest.trim_chars(digits_and_spaces).first_bytes(2).lower_ascii() is "cm" | "mm"
-  column is "load" | "log" | "crew" and begins_with_shell(text) and not has_unit
+// Reads a whole run of letters, or else one character, and returns it with the text after it.
+fn first_token(text: Str) -> (Token, Str)? {
+  (first, size) = try text.decode_char(0)
+  if first.is_space() { return (:space, text[size..]) }
+  if unicode.is_digit(first) { return (:digit, text[size..]) }
+  if not unicode.is_letter(first) { return (:other, text[size..]) }
+
+  var end = size
+  while text.decode_char(end) is some((char, width)) and unicode.is_letter(char) { end += width }
+  token: Token = match text[..end].lower_ascii() {
+    "core" | "wedge" | "shell" => :kind
+    "cm" | "mm" | "deg" => :unit
+    else => :other
+  }
+
+  (token, text[end..])
 }
 
 fn begins_with_shell(text: Str) -> Bool { unicode.trim(text).lower_ascii().starts_with("shell") }

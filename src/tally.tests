@@ -404,9 +404,11 @@ test "a stray defect is noticed even if it's badly written" {
   cell = each(
     "Wedge 0-400cm 0-300deg",
     "core 0 - 100 cm",
-    "\u{a0}core 0-100",
+    "\u{a0}core 0-100mm",
     "Shell 0-400cm 240mm",
-    "shell 0-100",
+    "no wedge 0-10cm here",
+    "\"burnt\nshell 0-400cm 150mm\"",
+    "core1cm",
   )
   expect problem_in("{noted_header}A,1,410,300,260,,{cell}").ends_with(DefectProblem.stray.message)
 }
@@ -416,7 +418,10 @@ test "other columns are ignored, even if they're unnamed or speak of defects" {
     "core sample taken",
     "wedge",
     "core 2 of 3",
-    "no wedge 0-10cm here",
+    "\u{a0}core 0-100",
+    "core 0-100 50",
+    "score 20 cm from the butt",
+    "shell 0-100",
     "shell",
     "Shell 2 of 3",
   )
@@ -481,13 +486,14 @@ fn tally_with_name(column: Int, name: Str) -> Text {
   "{crew_header}{cells.join(",")},410,300,260,"
 }
 
-test "a crew, a load or a log may still have a name that begins as a shell does" {
-  text = tally_with_name(each(0..3), each("Shell 12-3", "shell 1-A", "SHELL 4-1 Hammer"))
+test "a crew, a load or a log may have a name that begins as a defect does" {
+  text =
+    tally_with_name(each(0..3), each("Shell 12-3", "shell 1-A", "SHELL 4-1 Hammer", "Core 12-3"))
   expect problem_in(text) == "none" and crew_problem_in(text) == "none"
 }
 
-test "a shell with a unit isn't taken for a name, and nor is a core without one" {
-  name = each("shell 0-200cm 240mm", "Shell 0 - 200 CM", "shell 0-200 240mm", "Core 12-3")
+test "a shell with a unit isn't taken for a name" {
+  name = each("shell 0-200cm 240mm", "Shell 0 - 200 CM", "shell 0-200 240mm")
   expect problem_in(tally_with_name(each(0..3), name)).ends_with(DefectProblem.stray.message)
 }
 
