@@ -414,6 +414,83 @@ test "chart shows the difference by diameter and length" with scenarios {
   })
 }
 
+test "a log that a shell rejects doesn't turn the chart's finding" with scenarios {
+  rows = """
+    A,1,410,205,195,
+    A,2,410,305,295,
+    A,3,410,305,295,shell 0-410cm 200mm
+    """
+  expected = """
+    How much more the old routine paid: Rounding alone is a percentage of its own
+    unrounded pay, and Whole difference is a percentage of what the book pays
+
+    Diameter  Logs           Rounding alone                   Whole difference
+    20-25 cm     1  +10.18%            │██████████   +10.18%            │█
+    30-35 cm     2   +6.79%            │██████▌     +113.51%            │██████████
+
+    Length
+    4-6 m        3   +7.41%            │███████▌     +81.71%            │███████
+
+    Rounding alone    4-6 m
+    20-25 cm        +10.18%
+    30-35 cm         +6.79%
+
+    Whole difference     4-6 m
+    20-25 cm           +10.18%
+    30-35 cm          +113.51%
+
+    By diameter, the old rounding most favored 20-25 cm (1 log), at +10.18%.
+    By length, the old rounding most favored 4-6 m (3 logs), at +7.41%.
+
+    """
+  with_tool(() => {
+    write_tally(rows)
+    expect run_command("chart book.json tally.csv") == CommandResult { stdout: expected }
+  })
+}
+
+test "the chart's Rounding alone leaves out culls, but not what the book rejects" with scenarios {
+  rows = """
+    A,1,410,255,245,
+    A,2,310,405,295,
+    A,3,310,405,295,wedge 0-145cm 0-360deg
+    A,4,310,405,295,wedge 0-310cm 0-270deg
+    A,5,610,455,445,wedge 0-610cm 0-270deg
+    """
+  expected = """
+    How much more the old routine paid: Rounding alone is a percentage of its own
+    unrounded pay, and Whole difference is a percentage of what the book pays
+
+    Diameter  Logs          Rounding alone                  Whole difference
+    25-30 cm     1  +8.20%            │██████████   +7.71%            │█▌
+    35-40 cm     3  +5.83%            │███████     +56.01%            │██████████
+    45-50 cm     1     n/a                             n/a
+
+    Length
+    2-4 m        3  +5.83%            │███████     +56.01%            │██████████
+    4-6 m        1  +8.20%            │██████████   +7.71%            │█▌
+    6-8 m        1     n/a                             n/a
+
+    Rounding alone   2-4 m   4-6 m  6-8 m
+    25-30 cm             ·  +8.20%      ·
+    35-40 cm        +5.83%       ·      ·
+    45-50 cm             ·       ·    n/a
+
+    Whole difference    2-4 m   4-6 m  6-8 m
+    25-30 cm                ·  +7.71%      ·
+    35-40 cm          +56.01%       ·      ·
+    45-50 cm                ·       ·    n/a
+
+    By diameter, the old rounding most favored 25-30 cm (1 log), at +8.20%.
+    By length, the old rounding most favored 4-6 m (1 log), at +8.20%.
+
+    """
+  with_tool(() => {
+    write_tally(rows)
+    expect run_command("chart book.json tally.csv") == CommandResult { stdout: expected }
+  })
+}
+
 const sample_tally: Str = embed "../examples/tally.csv"
 
 test "one log that the old routine would cull doesn't turn the sample's finding" with scenarios {
