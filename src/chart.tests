@@ -1,5 +1,8 @@
 import ./comparison { compare }
+import ./handbook { Handbook }
+import ./harvests { Harvest }
 import ./logs { Diameter }
+import ./old_routine { OldRoutine }
 import ./samples { book, named }
 import ./tally { Entry }
 
@@ -59,4 +62,54 @@ test "the bars count every log once by diameter and once by length" (
 ) {
   counts = chart_of(timbers, classes).lines().filter_map(line => line.words().get(2)?.to_int())
   expect counts.sum() == 2 * timbers.size
+}
+
+// All that a chart says of rounding: each bar with its class and its percentage, the grid and the
+// findings. The paragraphs are the heading, two of bars, two grids and the findings.
+fn rounding_in(chart: Str) -> List<Text> {
+  [_, diameters, lengths, rounding, _, findings] = chart.split_text("\n\n") else return []
+  bars = (diameters.lines()[1..] + lengths.lines()[1..]).map(line => {
+    words = line.words().list()
+    words.first_items(if words[3] == "n/a" { 4 } else { 5 }).join(" ")
+  })
+
+  bars + ["{rounding}", "{findings}"]
+}
+
+test "what the chart says of rounding never depends on the handbook or on shells" (
+  harvest: Harvest,
+  other_book: Handbook,
+  classes: Classes,
+) {
+  timbers = harvest.map(log => log.timber())
+  unburnt = timbers.map(timber => Timber {
+    ..timber,
+    defects: timber.defects.filter(defect => defect.shape is not :shell(_)),
+  })
+
+  expected = rounding_in(chart_of(unburnt, classes))
+  expect expected.is_empty() == timbers.is_empty()
+  expect rounding_in(chart_of(timbers, classes)) == expected
+  expect rounding_in(draw(compare(other_book, entries_for(timbers)), classes)) == expected
+}
+
+test "Rounding alone is a share of the unrounded pay for logs that aren't culled" (
+  harvest: Harvest,
+) {
+  timbers = harvest.map(log => log.timber())
+  kept = OldRoutine.scale(timbers).filter(legacy => not legacy.is_ever_culled)
+  (rounded, exact) = (kept.sum(log => log.paid.units), kept.sum(log => log.unrounded_paid.units))
+  chart = chart_of(timbers, Classes { diameter_cm: 100, length_cm: 2000 })  // These hold every log.
+  shown = chart.lines().first_where(line => line.starts_with("0-100 cm"))?.words().get(3)
+  if timbers.is_empty() {
+    expect shown is none
+  } else if exact == 0 {
+    expect shown == "n/a"
+    expect chart.ends_with(
+      "By diameter, there's nothing to compare.\nBy length, there's nothing to compare.\n"
+    )
+  } else {
+    percent = shown?.trim_suffix("%").to_float() else panic("the class has no percentage")
+    expect (percent - 100 * F64(rounded - exact) / F64(exact)).abs() < 0.00501
+  }
 }
