@@ -29,6 +29,7 @@
     book pays.
 12. A tally with no shell gets the same answers as it did before there were shells, as quickly.
 13. Ditto marks never hide a log: it's counted, or the tally is refused.
+14. The chart's Rounding alone percentages and findings never depend on the handbook or on shells.
 
 ## Other rules
 - Trim is taken once for a log, at its top.
@@ -67,8 +68,7 @@
 - A load's rows needn't be together, and loads are listed in the order that they first appear.
 - A log may be wider at the top than at the butt. It can be up to 200 m long and 20 m thick.
 - A log that the old routine culls, on its rounded diameter or on the exact one, has zero under
-  Rounding, in `compare` and in `chart`. One whose diameter rounds to zero is a cull only if it has
-  a core.
+  Rounding in `compare`. One whose diameter rounds to zero is a cull only if it has a core.
 - A defect that can't be read is refused with an example: of a shell if it begins with that word,
   and otherwise of a core and a wedge.
 - In a comparison, Taper is the old routine's unrounded gross volume less the book's, or nothing
@@ -76,8 +76,9 @@
   handbook's own rounding. Defects is what's left after Rounding and Taper, so it holds what shells
   cost.
 - The chart classes a log by its measured length and the mean of its measured ends. A class includes
-  its lower bound. Its percentage is of the class's whole book volume, and is "n/a" if that's zero.
-  A dot in a grid means that there are no such logs. Each column of bars has its own scale.
+  its lower bound. Its count of logs, in a finding too, includes culls and rejected logs. A dot in a
+  grid means that there are no such logs. Each column of bars has its own scale.
+- Rounding alone is worked out from each log's old volumes after they're rounded to 0.0001 m³.
 - A load may have several crews, but they share its tags, so two crews can't both have its log 7.
 - A grade's length is the sum of the log's sections. With 10 cm of trim and steps of 10 cm, a 419 cm
   log counts as 400 cm and not 409.

@@ -19,18 +19,20 @@ On the sample tally, which is made up, the chart includes this, and then grids o
 length. `--diameter-class CM` and `--length-class CM` set the widths of the classes.
 
     Diameter  Logs          Rounding alone                 Whole difference
-    10-15 cm    32  +4.29%            │██████████  -0.29%          ██│
-    15-20 cm    49  +2.49%            │██████      -0.81%       █████│
-    20-25 cm    57  +3.52%            │████████    +1.64%            │██████████
-    25-30 cm    33  +1.61%            │████        +0.06%            │▌
-    30-35 cm    42  +2.02%            │████▌       +1.01%            │██████
-    35-40 cm    46  +1.57%            │███▌        +0.56%            │███▌
-    40-45 cm    41  +1.54%            │███▌        +0.63%            │████
+    10-15 cm    32  +4.50%            │██████████  -0.29%          ██│
+    15-20 cm    49  +2.58%            │█████▌      -0.81%       █████│
+    20-25 cm    57  +3.62%            │████████    +1.64%            │██████████
+    25-30 cm    33  +1.64%            │███▌        +0.06%            │▌
+    30-35 cm    42  +2.04%            │████▌       +1.01%            │██████
+    35-40 cm    46  +1.58%            │███▌        +0.56%            │███▌
+    40-45 cm    41  +1.55%            │███▌        +0.63%            │████
 
 Rounding twice adds 3 mm to a diameter on average, which is worth most on a thin log. But the old
 routine also takes a log for a cylinder, which costs long, thin logs more than that. "Rounding
-alone" is what the old routine pays, less what it pays when it's given the exact mean diameter.
-It's zero for a log that the old routine culls on either diameter, since that's a rejection.
+alone" is how much more the old routine pays than it does on exact mean diameters, as a percentage
+of that unrounded pay. It leaves out logs that the old routine culls on either diameter, since
+that's a rejection, and it never depends on the handbook or on shells. "Whole difference" is a
+percentage of what the book pays. Each is `n/a` if it would be a percentage of nothing.
 
 It exits with 1 for a bad file or an unknown log, 2 for a bad command line, and 3 if output was lost.
 
@@ -184,6 +186,8 @@ For every handbook and log:
   for a load, a size class or the whole tally is the sum of its own logs'. The loads' log counts,
   book volumes and old volumes add up to the whole tally's, and so do the classes'.
 - Rounding, Taper and Defects add up to the difference, since Defects is what the other two leave.
+- A log's Rounding, and the unrounded pay that the chart divides that by, depend only on the old
+  routine's answers for the log, and not on what the book makes of it.
 
 For `pay`, with any rates:
 - Each log is rejected, held or paid by the four rules under "Paying crews", with its taper and its
@@ -217,7 +221,8 @@ For files that are accepted:
   What `pay` prints, and in which order, is compared with a plain model.
 - In `compare` and `chart`: that a log goes in the right load and size class with its own old
   volume, that a difference goes under the right cause, the percentages, and which class the chart
-  calls most favored.
+  calls most favored. Generated tallies are charted under other handbooks and without their shells,
+  and have to get the same Rounding alone bars, grid and findings.
 - The constant that turns exact units into cubic meters, and that sections are as few and as equal
   as they can be.
 - The old routine, in legacy/, and that it's given no shells. It runs in a sandbox, and the number

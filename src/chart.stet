@@ -40,10 +40,10 @@ table Effect | title: Str {
 }
 
 fn Effect.percent(self, totals: Totals) -> Percent? {
-  totals.percent_of_book(match self {
-    :rounding => totals.rounding
-    :whole => totals.difference()
-  })
+  match self {
+    :rounding => totals.rounding_percent()
+    :whole => totals.difference_percent()
+  }
 }
 
 data Band { class: Int, label: Text, totals: Totals }
@@ -71,7 +71,8 @@ pub fn draw(compared: [Compared], classes: Classes) -> Text {
   )
 
   [
-    "How much more the old routine paid, as a percentage of what the book pays\n",
+    "How much more the old routine paid: Rounding alone is a percentage of its own\n"
+      + "unrounded pay, and Whole difference is a percentage of what the book pays\n",
     bar_chart(diameters, lengths),
     grid(:rounding, diameters, lengths, cells),
     grid(:whole, diameters, lengths, cells),
@@ -147,7 +148,7 @@ fn grid(
 // a class of a few logs can lead by chance.
 fn finding(dimension: Str, series: [Band]) -> Text {
   best = series.filter_map(band => Effect.rounding.percent(band.totals)).max()
-    else return "By {dimension}, there's nothing to compare, since the book pays for no wood.\n"
+    else return "By {dimension}, there's nothing to compare.\n"
   if best <= 0 {
     return "By {dimension}, the old rounding favored no class.\n"
   }

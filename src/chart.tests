@@ -52,7 +52,7 @@ test "the finding names ties, and doesn't invent a winner" {
   expect chart_of([cylinder(410, 1006), cylinder(810, 1006)])
     .contains("4-6 m (1 log) and 8-10 m (1 log), at +0.80%.")
   expect chart_of([cylinder(410, 204)]).contains("By diameter, the old rounding favored no class.")
-  expect chart_of([cylinder(15, 204)]).contains("the book pays for no wood")
+  expect chart_of([cylinder(15, 204)]).contains("By diameter, there's nothing to compare.\n")
   expect chart_of([]) == "There are no logs to chart.\n"
 }
 

@@ -11,6 +11,7 @@ pub type Totals {
   pub readonly logs: Int = 0,
   pub readonly by_book: Volume = 0,
   pub readonly by_old: Volume = 0,
+  pub readonly unrounded: Volume = 0,  // the old pay on exact diameters, for logs it never culls
   pub readonly rounding: Volume = 0,
   pub readonly taper: Volume = 0,
   pub readonly defects: Volume = 0,
@@ -22,6 +23,7 @@ fn Totals.of_log(book: Scale, legacy: OldScale) -> Totals {
 
   // A cull is a rejection, even if rounding tipped it, so it goes under Defects.
   rounding = if legacy.is_ever_culled { Volume(0) } else { legacy.paid - legacy.unrounded_paid }
+  unrounded = if legacy.is_ever_culled { Volume(0) } else { legacy.unrounded_paid }
 
   // A rejected log's shape makes no difference to its pay.
   taper = if book.verdict is :too_defective {
@@ -34,10 +36,17 @@ fn Totals.of_log(book: Scale, legacy: OldScale) -> Totals {
     logs: 1,
     by_book: book.paid,
     by_old: legacy.paid,
+    unrounded,
     rounding,
     taper,
     defects: legacy.paid - book.paid - rounding - taper,
   }
+}
+
+// Both figures of `rounding_percent` are the same for a log, whatever the book makes of it.
+pub proof fn rounding_ignores_the_book(book: Scale, other: Scale, legacy: OldScale) {
+  claim Totals.of_log(book, legacy).rounding == Totals.of_log(other, legacy).rounding
+  claim Totals.of_log(book, legacy).unrounded == Totals.of_log(other, legacy).unrounded
 }
 
 fn Totals.plus(self, other: Totals) -> Totals {
@@ -45,6 +54,7 @@ fn Totals.plus(self, other: Totals) -> Totals {
     logs: @logs + other.logs,
     by_book: @by_book + other.by_book,
     by_old: @by_old + other.by_old,
+    unrounded: @unrounded + other.unrounded,
     rounding: @rounding + other.rounding,
     taper: @taper + other.taper,
     defects: @defects + other.defects,
@@ -54,9 +64,14 @@ fn Totals.plus(self, other: Totals) -> Totals {
 pub fn Totals.difference(self) -> Volume { @by_old - @by_book }
 
 // Returns none if the book pays nothing for these logs.
-pub fn Totals.percent_of_book(self, volume: Volume) -> Percent? {
-  if @by_book == 0 { return none }
-  Percent.from_ratio(volume.units * 100, @by_book.units, :half_up)
+pub fn Totals.difference_percent(self) -> Percent? { percent_of(@difference(), @by_book) }
+
+// Returns none if the old routine pays nothing on exact diameters, apart from logs that it culls.
+pub fn Totals.rounding_percent(self) -> Percent? { percent_of(@rounding, @unrounded) }
+
+fn percent_of(part: Volume, whole: Volume) -> Percent? {
+  if whole == 0 { return none }
+  Percent.from_ratio(part.units * 100, whole.units, :half_up)
     else panic("the ratio fits, short of a million logs that are 20 m thick")
 }
 
@@ -86,6 +101,7 @@ pub spec fn is_total_of(totals: Totals, compared: [Compared]) -> Bool {
   totals.logs == compared.sum(log => log.totals.logs)
     and totals.by_book.units == compared.sum(log => log.totals.by_book.units)
     and totals.by_old.units == compared.sum(log => log.totals.by_old.units)
+    and totals.unrounded.units == compared.sum(log => log.totals.unrounded.units)
     and totals.rounding.units == compared.sum(log => log.totals.rounding.units)
     and totals.taper.units == compared.sum(log => log.totals.taper.units)
     and totals.defects.units == compared.sum(log => log.totals.defects.units)
@@ -151,6 +167,8 @@ spec fn is_running_total<K: Key + Copy>(
       == done.sum(log => if key(log.entry) == name { log.totals.by_book.units } else { 0 })
     and totals.by_old.units
       == done.sum(log => if key(log.entry) == name { log.totals.by_old.units } else { 0 })
+    and totals.unrounded.units
+      == done.sum(log => if key(log.entry) == name { log.totals.unrounded.units } else { 0 })
     and totals.rounding.units
       == done.sum(log => if key(log.entry) == name { log.totals.rounding.units } else { 0 })
     and totals.taper.units
@@ -171,6 +189,7 @@ proof fn running_total_is_own<K: Key + Copy>(
   filter_sum(compared, log => key(log.entry) == name, log => log.totals.logs)
   filter_sum(compared, log => key(log.entry) == name, log => log.totals.by_book.units)
   filter_sum(compared, log => key(log.entry) == name, log => log.totals.by_old.units)
+  filter_sum(compared, log => key(log.entry) == name, log => log.totals.unrounded.units)
   filter_sum(compared, log => key(log.entry) == name, log => log.totals.rounding.units)
   filter_sum(compared, log => key(log.entry) == name, log => log.totals.taper.units)
   filter_sum(compared, log => key(log.entry) == name, log => log.totals.defects.units)

@@ -38,7 +38,7 @@ test "the old routine misses a shell, and that's put down to Defects" {
 test "a log that both methods reject shows no difference of any kind" {
   rotten = Defect { from: 0, to: 400, shape: :wedge(0, 300) }
   totals = totals_of(Timber { length: 410, butt: 405, top: 205, defects: [rotten] })
-  expect totals == Totals { logs: 1 } and totals.percent_of_book(0) is none
+  expect totals == Totals { logs: 1 } and totals.difference_percent() is none
 }
 
 type Stout = Int where 100 <= it <= 600

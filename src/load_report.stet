@@ -28,7 +28,7 @@ fn row(label: Str, totals: Totals) -> List<Text> {
     "{totals.by_book}",
     "{totals.by_old}",
     signed(totals.difference()),
-    signed_percent(totals.percent_of_book(totals.difference())),
+    signed_percent(totals.difference_percent()),
     signed(totals.rounding),
     signed(totals.taper),
     signed(totals.defects),

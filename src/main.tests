@@ -384,27 +384,28 @@ test "compare shows nothing under Rounding for a log that the old routine culls"
 
 test "chart shows the difference by diameter and length" with scenarios {
   expected = """
-    How much more the old routine paid, as a percentage of what the book pays
+    How much more the old routine paid: Rounding alone is a percentage of its own
+    unrounded pay, and Whole difference is a percentage of what the book pays
 
     Diameter  Logs           Rounding alone                  Whole difference
     20-30 cm     1  +10.18%            │██████████  +10.18%            │██
-    30-40 cm     4   +0.24%            │            -28.16%      ▐█████│
+    30-40 cm     4   +0.33%            │▌           -28.16%      ▐█████│
 
     Length
     0-3 m        1      n/a                             n/a
-    3-6 m        3   +4.40%            │████▌       -52.34%  ██████████│
+    3-6 m        3  +10.18%            │██████████  -52.34%  ██████████│
     6-9 m        1   +0.33%            │▌            -0.44%            │
 
     Rounding alone  0-3 m    3-6 m   6-9 m
     20-30 cm            ·  +10.18%       ·
-    30-40 cm          n/a    0.00%  +0.33%
+    30-40 cm          n/a      n/a  +0.33%
 
     Whole difference  0-3 m     3-6 m   6-9 m
     20-30 cm              ·   +10.18%       ·
     30-40 cm            n/a  -100.00%  -0.44%
 
     By diameter, the old rounding most favored 20-30 cm (1 log), at +10.18%.
-    By length, the old rounding most favored 3-6 m (3 logs), at +4.40%.
+    By length, the old rounding most favored 3-6 m (3 logs), at +10.18%.
 
     """
   with_tool(() => {
@@ -499,8 +500,8 @@ test "one log that the old routine would cull doesn't turn the sample's finding"
     lines = run_command("chart book.json tally.csv").stdout.lines().map(line => "{line}")
     finding = lines.last() else panic("the chart is empty")
     expect finding.starts_with("By length, the old rounding most favored 10-12 m (")
-    expect finding.ends_with("at +2.23%.")
-    expect lines.first_where(line => line.starts_with("6-8 m"))?.words().get(3) == "+2.10%"
+    expect finding.ends_with("at +2.27%.")
+    expect lines.first_where(line => line.starts_with("6-8 m"))?.words().get(3) == "+2.13%"
   })
 }
 
