@@ -743,6 +743,42 @@ test "pay grades and holds logs exactly at the limits" with scenarios {
   })
 }
 
+test "pay holds a log for its length, after rejection and before taper" with scenarios {
+  rows = """
+    West,A,1,410,300,280,
+    West,A,2,4100,300,280,
+    West,A,3,1500,400,280,
+    West,A,4,1501,400,280,
+    East,A,5,1600,3000,280,
+    East,A,6,4100,300,280,wedge 0-4100cm 0-270deg
+    East,A,7,410,3000,280,
+    """
+  expected = """
+    Crew West
+    Load   Grade  Logs  Paid m³  Price  Amount
+    A      Saw       2   1.6348  18.50   30.24
+    Total            2   1.6348          30.24
+    Held: log 2 of load A, length, 2.7037 m³
+    Held: log 4 of load A, length, 1.3704 m³
+
+    Crew East
+    Load   Grade  Logs  Paid m³  Price  Amount
+    Total            0   0.0000           0.00
+    Held: log 5 of load A, length, 41.9560 m³
+    Rejected: log 6 of load A, too defective
+    Held: log 7 of load A, taper, 11.5644 m³
+
+    To pay: 30.24 for 1.6348 m³, from 2 logs
+    Held: 57.5945 m³, from 4 logs
+    Rejected: 1 log
+
+    """
+  with_tool(() => {
+    write_crew_tally(rows)
+    expect run_command(pay_command) == CommandResult { stdout: expected }
+  })
+}
+
 test "pay rounds each row once, and lists a crew with nothing paid" with scenarios {
   rows = """
     West,A,1,310,200,180,
