@@ -36,6 +36,9 @@ pub fn judge(book: Handbook, rates: Rates, timber: Timber) -> Outcome {
       and every earlier in rates.grades[..at] { not qualifies(book, timber, measured, earlier) }
   }
 
+  // **A log that's longer than the rates allow earns nothing.**
+  claim if timber.length > rates.max_length_cm { result is not :paid(_, _) }
+
   scaled = scale(book, timber)
   if scaled.verdict is not :accepted { return :rejected(scaled.verdict) }
   if tapers_too_fast(timber, rates) { return :held(:taper, scaled.paid) }

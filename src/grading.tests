@@ -57,7 +57,7 @@ test "a log with no volume is wholly sound, but one that's only tiny has its own
 
 test "the taper limit may be zero, or as large as a number can be" {
   cone = Timber { length: 20_000, butt: 20_000, top: 19_999 }
-  expect judge(book, Rates { ..sample_rates(), max_taper_mm_per_m: 0 }, cone) is :held(:taper, _)
-  expect judge(book, Rates { ..sample_rates(), max_taper_mm_per_m: Int.max_value() }, cone)
-    is :paid(_, _)
+  grades = sample_rates().grades
+  expect judge(book, Rates { max_taper_mm_per_m: 0, grades }, cone) is :held(:taper, _)
+  expect judge(book, Rates { max_taper_mm_per_m: Int.max_value(), grades }, cone) is :paid(_, _)
 }

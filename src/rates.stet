@@ -16,7 +16,11 @@ pub data Grade {
 }
 
 // A log gets the first grade that it meets.
-pub data Rates { max_taper_mm_per_m: Figure, grades: List<Grade> }
+pub data Rates {
+  max_taper_mm_per_m: Figure,
+  max_length_cm: Figure = Int.max_value(),  // An optional would let `null` turn the limit off.
+  grades: List<Grade>,
+}
 
 Rates is Json
 

@@ -29,6 +29,8 @@ test "figures at the ends of their ranges are accepted" {
     (": 75", ": 33.33"),
     (": 40,", ": 0,"),
     (": 40,", ": 9223372036854775807,"),
+    (": 1500", ": 0"),
+    (": 1500", ": 9223372036854775807"),
     (": 250", ": 9223372036854775807"),
     (": 400", ": 9223372036854775807"),
   )
@@ -41,6 +43,10 @@ test "a figure that's missing, misspelled or out of range is refused" {
     (`"max_taper_mm_per_m": 40,`, "", "max_taper_mm_per_m"),
     (": 40,", ": -1,", "max_taper_mm_per_m"),
     (": 40,", ": 40.5,", "max_taper_mm_per_m"),
+    (": 1500", ": -1", "max_length_cm"),
+    (": 1500", ": 1500.5", "max_length_cm"),
+    (": 1500", ": null", "max_length_cm"),
+    (": 1500", `: "1500"`, "max_length_cm"),
     (": 40,", `: 40, "currency": "NZD",`, "isn't allowed here"),
     (`"name": "Saw",`, "", "name"),
     (`"Saw"`, `" \u200b"`, "name"),

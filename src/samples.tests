@@ -28,7 +28,7 @@ pub fn sample_rates() -> Rates {
   }
 
   pulp = Grade { name: named("Pulp"), price: 9.25, min_diameter_mm: 80 }
-  Rates { max_taper_mm_per_m: 40, grades: [saw, pulp] }
+  Rates { max_taper_mm_per_m: 40, max_length_cm: 1500, grades: [saw, pulp] }
 }
 
 // A clean log, one whose defects overlap, one that the old routine wrongly culls, one that's too
