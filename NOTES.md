@@ -30,6 +30,7 @@
 12. A tally with no shell gets the same answers as it did before there were shells, as quickly.
 13. Ditto marks never hide a log: it's counted, or the tally is refused.
 14. The chart's Rounding alone percentages and findings never depend on the handbook or on shells.
+15. A log longer than the rates allow earns nothing.
 
 ## Other rules
 - Trim is taken once for a log, at its top.
@@ -83,6 +84,7 @@
 - A grade's length is the sum of the log's sections. With 10 cm of trim and steps of 10 cm, a 419 cm
   log counts as 400 cm and not 409.
 - As in the handbook, a percentage in the rates can't be over 100.
+- A `max_length_cm` of 0 holds every log that isn't rejected, and one of `null` refuses the rates.
 - A log has "no volume", and so counts as wholly sound for a grade, only if all its diameters round
   to zero. One that's merely too small to show in 0.0001 m³ has its own sound share.
 - A crew has a row for each load and grade in which it has paid logs, even if they have no volume or

@@ -74,10 +74,12 @@ read the crew column as text.** Otherwise it may run a name such as `=A1` as a f
 
 The first of these that applies to a log decides:
 1. It's rejected if the book calls it too short or too defective.
-2. It's held for `taper` if its measured ends differ by more than the rates allow, as they do above,
+2. It's held for `length` if its measured length is greater than the rates allow, as when 410 is
+   typed as 4100.
+3. It's held for `taper` if its measured ends differ by more than the rates allow, as they do above,
    where a butt of 300 was typed as 3000.
-3. It's paid at the first grade whose three minimums it meets. Equal is enough.
-4. It's held for `no grade`.
+4. It's paid at the first grade whose three minimums it meets. Equal is enough.
+5. It's held for `no grade`.
 
 A held log earns nothing until someone corrects the files, and doesn't change the exit code. Each
 row's amount is its volume times its price, rounded half up to 0.01. Totals add the printed figures.
@@ -98,7 +100,8 @@ The method is fixed: an even taper from end to end, and Smalian's formula for ea
 ## The rates
 This is a JSON file, like [examples/rates.json](examples/rates.json), with `max_taper_mm_per_m` and
 a list of `grades`. The taper is how far a log's ends may differ for each meter of its measured
-length. Only a grade's minimums may be left out, and are then zero.
+length. The rates may also give `max_length_cm`, the longest measured length that's paid. Without
+it, no log is held for its length. A grade's minimums may be left out too, and are then zero.
 
 | A grade's | Meaning |
 |-|-|
@@ -190,8 +193,8 @@ For every handbook and log:
   routine's answers for the log, and not on what the book makes of it.
 
 For `pay`, with any rates:
-- Each log is rejected, held or paid by the four rules under "Paying crews", with its taper and its
-  sound share compared exactly.
+- Each log is rejected, held or paid by the five rules under "Paying crews", with its taper and its
+  sound share compared exactly. A log that's longer than the rates allow earns nothing.
 - Every log is paid, held or rejected once, under its own crew. The paid and held volumes add up
   exactly to what `measure` pays for the same logs.
 - A crew has one row for each load and grade in which it has paid logs. The row has just those logs,

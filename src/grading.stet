@@ -6,6 +6,7 @@ import ./scaling { Scale, Verdict, scale }
 import ./sections { divide }
 
 pub table Hold | label: Str {
+  length       | "length"
   taper        | "taper"
   no_grade     | "no grade"
 }
@@ -25,8 +26,12 @@ pub fn judge(book: Handbook, rates: Rates, timber: Timber) -> Outcome {
   claim (result is :rejected(_)) == (measured.verdict is not :accepted)
   claim match result {
     :rejected(reason) => reason == measured.verdict
-    :held(:taper, volume) => volume == measured.paid and not is_within_taper(rates, timber)
+    :held(:length, volume) => volume == measured.paid and timber.length > rates.max_length_cm
+    :held(:taper, volume) => volume == measured.paid
+      and timber.length <= rates.max_length_cm
+      and not is_within_taper(rates, timber)
     :held(:no_grade, volume) => volume == measured.paid
+      and timber.length <= rates.max_length_cm
       and is_within_taper(rates, timber)
       and every grade in rates.grades { not qualifies(book, timber, measured, grade) }
     :paid(at, volume) => volume == measured.paid
@@ -41,6 +46,7 @@ pub fn judge(book: Handbook, rates: Rates, timber: Timber) -> Outcome {
 
   scaled = scale(book, timber)
   if scaled.verdict is not :accepted { return :rejected(scaled.verdict) }
+  if timber.length > rates.max_length_cm { return :held(:length, scaled.paid) }
   if tapers_too_fast(timber, rates) { return :held(:taper, scaled.paid) }
 
   // The percentage is rounded down to a minimum's places, so it compares as the exact share does.

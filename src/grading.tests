@@ -42,6 +42,11 @@ test "a rejection comes before the taper, and the taper before the grades" {
   expect outcome_of(410, 300, 20) is :held(:taper, _)
 }
 
+test "a log is held just past the length limit, which counts its trim" {
+  expect outcome_of(1500, 400, 280) is :paid(_, _)
+  expect outcome_of(1501, 400, 280) == :held(:length, 1.3704)
+}
+
 test "what's left after the last whole step is trim, and doesn't count as length" {
   rates = only(Grade { name: named("Pole"), price: 1, min_length_cm: 405 })
   expect judge(book, rates, Timber { length: 419, butt: 300, top: 300 }) is :held(:no_grade, _)

@@ -17,6 +17,7 @@ fn fate_of(rates: Rates, timber: Timber) -> Text {
   scaled = scale(book, timber)
   if scaled.verdict is :too_short { return "too short" }
   if scaled.verdict is :too_defective { return "too defective" }
+  if timber.length > rates.max_length_cm { return "length" }
 
   narrow = min(timber.butt, timber.top)
   wide = max(timber.butt, timber.top)
@@ -69,7 +70,7 @@ fn model_lines(rates: Rates, logs: [CrewEntry]) -> List<Text> {
     for log in own {
       fate = fate_of(rates, log.entry.timber)
       which = "log {log.entry.tag} of load {log.entry.load}"
-      if fate is "taper" | "no grade" {
+      if fate is "length" | "taper" | "no grade" {
         lines.push("Held: {which}, {fate}, {volume_of([log])} m³")
         held.push(log)
       } else if fate is "too short" | "too defective" {
@@ -93,7 +94,7 @@ fn rates_at(prices: [Price; 3]) -> Rates {
   saw = Grade { name: named("Saw"), price: prices[0], min_diameter_mm: 250, min_sound_percent: 75 }
   pole = Grade { name: named("Pole"), price: prices[1], min_length_cm: 405 }
   pulp = Grade { name: named("Pulp"), price: prices[2], min_diameter_mm: 8 }
-  Rates { max_taper_mm_per_m: 40, grades: [saw, pole, pulp] }
+  Rates { max_taper_mm_per_m: 40, max_length_cm: 1000, grades: [saw, pole, pulp] }
 }
 
 test "the statements match a plain model" (harvest: CrewHarvest, prices: [Price; 3]) {
