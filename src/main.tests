@@ -553,6 +553,51 @@ test "ditto marks don't hide a crew when one of their rows has a wrapped cell" w
   })
 }
 
+test "a good tally is measured, whatever its notes, names and other headings" with scenarios {
+  tally = """
+    load,log,length_cm,butt_mm,top_mm,defects,"Felling
+    date",crew,block,note,truck,note
+    Shell 1-2 MMC,1,410,300,300,,2027-01-08,Core 2-North,B4,Shell 24-7 station,7,"wet, bent"
+    Shell 1-2 MMC,2,410,300,300,"core 0-100cm 80mm;
+    wedge 0-100cm 0-30deg",2027-01-08,West,B4,"wet
+    bent",7,
+    Core 12-3,1,410,300,300,,2027-01-08,West,B4,score 20 cm from the butt,7,shell 2-inch deep
+
+    """
+  expected = """
+    Load Shell 1-2 MMC
+    Log    Length cm  Gross m³  Defects m³    Sound  Paid m³
+    1            410    0.2827      0.0000  100.00%   0.2827
+    2            410    0.2827      0.0105   96.28%   0.2722
+    Total               0.5654      0.0105            0.5549
+
+    Load Core 12-3
+    Log    Length cm  Gross m³  Defects m³    Sound  Paid m³
+    1            410    0.2827      0.0000  100.00%   0.2827
+    Total               0.2827      0.0000            0.2827
+
+    To pay: 0.8376 m³, from 3 logs
+
+    """
+  with_tool(() => {
+    write_file("tally.csv", tally)
+    expect run_command("measure book.json tally.csv") == CommandResult { stdout: expected }
+  })
+}
+
+test "a repeated heading that's read refuses the tally, and is named" with scenarios {
+  tally = """
+    load,log,length_cm,butt_mm,top_mm,defects,top_mm
+    A,1,410,300,300,,280
+
+    """
+  with_tool(() => {
+    write_file("tally.csv", tally)
+    expect run_command("measure book.json tally.csv")
+      == refusal("tally.csv, line 1: there's more than one column named top_mm")
+  })
+}
+
 test "every command refuses a tally with look-alike names" with scenarios {
   command = each("measure", "compare", "chart", "explain")
   arguments = "{command} book.json tally.csv{if command == "explain" { " T1 7" } else { "" }}"
