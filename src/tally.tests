@@ -555,3 +555,45 @@ test "every other rule of the tally holds when crews are read, and across crews"
   expect problem_in(text).starts_with("3: ")
   expect crew_problem_in(text) == problem_in(text)
 }
+
+type Unread = note | capital | unnamed | padded | wrapped | with_comma
+
+table heading_of(column: Unread) -> Str {
+  :note       => "note"
+  :capital    => "Load"
+  :unnamed    => ""
+  :padded     => " note "
+  :wrapped    => "\"Felling\r\ndate\""
+  :with_comma => "\"log, \"\"top\"\"\""
+}
+
+// A tally of one log, after a blank line. Each extra column has a place and a heading.
+fn tally_with_columns(extras: [(u8, Text)]) -> Text {
+  var headings = crew_header.trim().split(',').map(cell => "{cell}")
+  var cells = "West,A,1,410,300,260,core 0-9cm 8mm".split(',').map(cell => "{cell}")
+  for (place, heading) in extras {
+    at = Int(place) % (headings.size + 1)
+    headings.insert(at, heading)
+    cells.insert(at, "7")
+  }
+
+  "\n{headings.join(",")}\n{cells.join(",")}\n"
+}
+
+test "ignored columns change nothing but the line numbers" (extras: List<(u8, Unread)>) {
+  text = tally_with_columns(extras.map(((place, column)) => (place, "{heading_of(column)}")))
+  expect parse(text) == parse(tally_with_columns([]))
+  expect parse_with_crews(text) == parse_with_crews(tally_with_columns([]))
+  expect problem_in("{text}A,2").starts_with("{text.count("\n") + 1}: ")
+}
+
+test "a repeated heading refuses the tally just when it's read" (place: u8) {
+  for column in crew_header.trim().split(',') {
+    for heading in ["{column}", " {column}\t", "\"{column}\n\""] {
+      text = tally_with_columns([(place, heading)])
+      problem = "2: there's more than one column named {column}"
+      expect crew_problem_in(text) == problem
+      expect problem_in(text) == if column == "crew" { "none" } else { problem }
+    }
+  }
+}
