@@ -115,7 +115,9 @@ Put the stricter grades first. A grade whose three minimums are each at least th
 grade refuses the rates, since no log could reach it.
 
 ## The tally
-This is a CSV file with these columns, in any order. Others are ignored. Numbers are whole.
+This is a CSV file with these columns, in any order. Numbers are whole. Other columns are ignored,
+apart from the checks for ditto marks and misplaced defects below, and may share a heading. A
+repeated heading that the command reads refuses the tally.
 
     load,log,length_cm,butt_mm,top_mm,defects
     T1,23,610,240,194,core 0-234cm 89mm; wedge 0-334cm 95-140deg

@@ -70,7 +70,9 @@ fn read_columns(text: Str, needs_crews: Bool) -> Columns {
 
   claim if succeeds and needs_crews { result.crews.size == result.entries.size }
 
-  read_rows(clear_blank_rows(text), needs_crews) catch failure {
+  var columns = csv.column_names<Row>()
+  if needs_crews { columns.push("crew") }
+  read_rows(tidy(text, columns), needs_crews) catch failure {
     fail match failure {
       csv.ParseError(e) => BadLine { line: e.line, problem: "{e.kind.message()}" }
       csv.RecordError(e) => BadLine { line: e.line, problem: "{e.column}: {e.message}" }
@@ -100,29 +102,49 @@ spec fn are_spelled_one_way(names: [Name]) -> Bool {
   }
 }
 
-// A named reader skips only empty lines, so this turns each blank row into those. Every other row
-// keeps its line number. Stray quotes are looked for here, before cells are counted, since a wrong
-// count wouldn't tell anyone what to change.
-fn clear_blank_rows(text: Str) -> Text {
-  var reader = csv.reader(text, ','), blank_lines = Set<Int>()
+// A named reader skips only empty lines, and refuses a repeated heading unless it's empty. So this
+// empties each blank row, and each heading that isn't in `columns`. Every row keeps its line
+// number.
+fn tidy(text: Str, columns: [Text]) -> Text {
+  var reader = csv.reader(text, ','), emptied_lines = Set<Int>()
+  var headings = List<Text>(), heading_line = 1
   while reader.next() {
     if not reader.row.all(cell => cell.is_blank()) {
+      // This comes before cells are counted, since a wrong count wouldn't say what to change.
       check_is_one_row(reader.row, reader.line)
-      continue
+      if not headings.is_empty() { continue }
+      headings = reader.row.map(cell => "{cell.trim()}")
+      heading_line = reader.line
     }
 
     line_breaks = reader.row.sum(cell => cell.count("\n"))
-    for line in reader.line..=reader.line + line_breaks { blank_lines.add(line) }
+    for line in reader.line..=reader.line + line_breaks { emptied_lines.add(line) }
   }
 
-  var cleared = "", line = 0
+  for column in columns { check_has_once(headings, column, heading_line) }
+  heading_row =
+    headings.map(heading => if columns.has(heading) { heading[..] } else { "" }).join(",")
+
+  var tidied = "", line = 0
   for written in text.split('\n') {
     line += 1
-    if not blank_lines.has(line) { cleared.add(written) }
-    cleared.push('\n')
+    if line == heading_line { tidied.add(heading_row) }
+    if not emptied_lines.has(line) { tidied.add(written) }
+    tidied.push('\n')
   }
 
-  cleared
+  tidied
+}
+
+fn check_has_once(headings: [Text], column: Str, line: Int) {
+  count = headings.count(heading => heading == column)
+  if count == 0 {
+    fail BadLine { line, problem: "there's no column named {column}" }
+  }
+
+  if count > 1 {
+    fail BadLine { line, problem: "there's more than one column named {column}" }
+  }
 }
 
 fn read_rows(text: Str, needs_crews: Bool) -> Columns {
@@ -133,10 +155,6 @@ fn read_rows(text: Str, needs_crews: Bool) -> Columns {
   claim if succeeds and needs_crews { result.crews.size == result.entries.size }
 
   var reader = csv.named_reader(text, ',')
-  reader.rename_columns(name => name.trim())
-  for column in csv.column_names<Row>() { check_has_column(reader, column) }
-  if needs_crews { check_has_column(reader, "crew") }
-
   var entries = List<Entry>(), seen = SeenNames {}
   var crews = List<Name>(), seen_crews = SeenCrews {}
   while reader.next() {
@@ -157,12 +175,6 @@ fn read_rows(text: Str, needs_crews: Bool) -> Columns {
   }
 
   Columns { entries, crews }
-}
-
-fn check_has_column(reader: csv.Reader, column: Str) {
-  if not reader.names.has(column) {
-    fail BadLine { line: reader.line, problem: "there's no column named {column}" }
-  }
 }
 
 data Sighting { name: Name, line: Int }
