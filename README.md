@@ -211,13 +211,15 @@ For files that are accepted:
   different crews. In `pay`, no two crews look alike.
 - A row's log has as many defects as its `defects` cell lists. None runs past the log's end, and no
   core or shell is wider than the log's wider end.
+- In that cell, `core` is read as a core, `shell` as a shell and `wedge` as a wedge. A core or a
+  shell has the diameter that was written.
 - The rates have at least one grade, and no two names that look alike. No grade has minimums that
   are each at least those of one earlier grade.
 
 ## What's only tested
 - The rest of reading the files: that good files are accepted, that every row becomes a log with
-  its own crew, each defect's kind, place and size, and the figures in the handbook and the rates.
-  Generated tallies are written out and read back.
+  its own crew, each defect's place and a wedge's bearings, and the figures in the handbook and the
+  rates. Generated tallies are written out and read back.
 - That ditto marks never hide a log. One is tried in each cell of two rows, whole or short.
 - That a defect in the wrong column is noticed, by the rule under "Misplaced defects".
 - How a name is tidied, and which names look alike. A log that's entered again under a name that

@@ -325,9 +325,11 @@ fn Row.timber(self, line: Int) -> Timber {
     result.length == @length_cm and result.butt == @butt_mm and result.top == @top_mm
   }
 
-  // No defect is dropped, since the wood that it spoils would be paid for.
+  // No defect is dropped, since the wood that it spoils would be paid for, and each keeps its kind.
+  spec listed = @defects.split(';').list().filter(written => not written.is_blank())
   claim if succeeds {
-    result.defects.size == @defects.split(';').list().count(written => not written.is_blank())
+    result.defects.size == listed.size
+      and every at, defect in result.defects { is_written_shape(defect.shape, listed[at]) }
   }
 
   claim if succeeds {
@@ -360,7 +362,21 @@ spec fn can_hold(timber: Timber, diameter: Int) -> Bool {
   diameter >= 1 and (diameter <= timber.butt or diameter <= timber.top)
 }
 
+// The first word gives the kind, and the last gives a core's or a shell's diameter.
+spec fn is_written_shape(shape: Shape, written: Str) -> Bool {
+  [kind, _, size] = written.words().list() else return false
+  millimeters = size.strip_suffix("mm")?.to_u64()
+  match shape {
+    :core(diameter) => kind == "core" and millimeters == u64(diameter)
+    :wedge(_, _) => kind == "wedge"
+    :shell(diameter) => kind == "shell" and millimeters == u64(diameter)
+  }
+}
+
 fn parse_defect(text: Str, timber: Timber) -> Defect {
+  // **A core is read as a core,** a shell as a shell and a wedge as a wedge.
+  claim if succeeds { is_written_shape(result.shape, text) }
+
   [kind, extent, size] = text.words().list() else fail DefectProblem.unreadable
   shape = match kind {
     "core" => Shape.core(parse_diameter(size, timber))
