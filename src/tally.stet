@@ -281,12 +281,17 @@ fn check_no_stray_defect(reader: csv.Reader) {
   }
 }
 
+const kinds: List<Text> = ["core", "wedge", "shell"]
+
 // Looks for a kind before a digit and a unit after one, anywhere, so that a badly written defect
 // counts too.
 fn looks_like_defect(cell: Str) -> Bool {
-  if cell.size < "core1cm".size { return false }  // This saves reading most cells.
+  // These two tests save reading most cells word by word.
+  if cell.size < "core1cm".size { return false }
+  text = cell.lower_ascii()
+  if not kinds.any(kind => text.contains(kind)) { return false }
 
-  var has_kind = false, has_unit = false, previous = Token.other, rest = cell
+  var has_kind = false, has_unit = false, previous = Token.other, rest = text[..]
   while first_token(rest) is some((token, after)) {
     rest = after
     if token is :space { continue }
@@ -300,7 +305,8 @@ fn looks_like_defect(cell: Str) -> Bool {
 
 type Token = kind | unit | digit | space | other
 
-// Reads a whole run of letters, or else one character, and returns it with the text after it.
+// Reads a whole run of letters, or else one character, and returns it with the text after it. The
+// text is in lower case.
 fn first_token(text: Str) -> (Token, Str)? {
   (first, size) = try text.decode_char(0)
   if first.is_space() { return (:space, text[size..]) }
@@ -309,10 +315,13 @@ fn first_token(text: Str) -> (Token, Str)? {
 
   var end = size
   while text.decode_char(end) is some((char, width)) and unicode.is_letter(char) { end += width }
-  token: Token = match text[..end].lower_ascii() {
-    "core" | "wedge" | "shell" => :kind
-    "cm" | "mm" | "deg" => :unit
-    else => :other
+  word = text[..end]
+  token: Token = if kinds.has(word) {
+    :kind
+  } else if word is "cm" | "mm" | "deg" {
+    :unit
+  } else {
+    :other
   }
 
   (token, text[end..])

@@ -383,12 +383,13 @@ fn phrases(words: [Str], join: fn(Str, Str, Str, Str) -> Text) -> List<(Text, Bo
 }
 
 test "a cell is taken for a defect just when it has a kind before a digit, and a unit after one" {
-  kinds =
+  kind_phrases =
     phrases(["core", "Wedge", "SHELL"], (edge, word, gap, number) => edge + word + gap + number)
-  units = phrases(["cm", "MM", "Deg"], (edge, word, gap, number) => number + gap + word + edge)
+  unit_phrases =
+    phrases(["cm", "MM", "Deg"], (edge, word, gap, number) => number + gap + word + edge)
   is_kind_first = each(true, false)
-  for (kind, is_kind) in kinds {
-    for (unit, is_unit) in units {
+  for (kind, is_kind) in kind_phrases {
+    for (unit, is_unit) in unit_phrases {
       cell = if is_kind_first { "{kind}; {unit}" } else { "{unit}; {kind}" }
       expect problem_in("{noted_header}A,1,410,300,260,,\"{cell}\"")
         == if is_kind and is_unit {
