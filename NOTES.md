@@ -1,17 +1,13 @@
 # Notes
 
 ## Open questions for the owner
-1. Where a shell overlaps another defect, is the wood that they share still deducted only once? The
-   ticket says that a shell's cost is added to the deduction, which would charge that wood twice and
-   break rules 1 and 2. We kept the rules, so a shell adds only the wood that nothing else spoils.
-   On a 300 mm log, a 240 mm shell and a 90 degree wedge along all of it take 52%, and not 61%.
-2. May one kind of cell with no comma be refused too? The rule about line breaks and commas misses a
-   ditto mark that ends one row with another that begins the next, if the two rows together have as
-   many cells as the headings. That would break rules 5, 8 and 13, so we kept those, and refuse a
-   cell that could be such a pair. README.md describes it.
+1. Is it right to refuse one kind of cell that has no comma? The rule about line breaks and commas
+   misses a ditto mark that ends one row with another that begins the next, if the joined row has as
+   many cells as the headings. That would hide a log, and break rules 5, 8 and 12. We kept those, so
+   a cell that could be such a pair refuses the tally too. README.md describes it.
 
 ## Rules that must always hold
-1. Wood spoiled by two defects is deducted only once.
+1. Wood spoiled by two defects is deducted only once, even if one of them is a shell.
 2. A defect costs the crew only the wood where it lies, and never more wood than the log has.
 3. A log's section lengths and trim add up exactly to its measured length.
 4. A log is rejected as too defective only when its sound share falls below the handbook's
@@ -27,10 +23,9 @@
     add up exactly to the total.
 11. Adding a shell to a log never changes its gross volume, and never raises the volume that the
     book pays.
-12. A tally with no shell gets the same answers as it did before there were shells, as quickly.
-13. Ditto marks never hide a log: it's counted, or the tally is refused.
-14. The chart's Rounding alone percentages and findings never depend on the handbook or on shells.
-15. A log longer than the rates allow earns nothing.
+12. Ditto marks never hide a log: it's counted, or the tally is refused.
+13. The chart's Rounding alone percentages and findings never depend on the handbook or on shells.
+14. A log longer than the rates allow earns nothing.
 
 ## Other rules
 - Trim is taken once for a log, at its top.
