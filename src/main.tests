@@ -1,25 +1,54 @@
 // These tests run the real main on a simulated machine.
-import server/scenarios { CommandResult, run_command, start_command, write_file }
+import server/scenarios { CommandResult, run_command, start_command }
 import ./samples { handbook_json, rates_json, tally_csv }
 
-fn with_tool(scene: fn()) {
-  files = [("book.json", handbook_json), ("tally.csv", tally_csv), ("rates.json", rates_json)]
-  scenarios.run(main, autostart: false, files: files.map(x => (x.0, x.1.bytes)), scene)
+with scenarios
+
+// What's in tally.csv, book.json and rates.json.
+data Files { tally: Str = tally_csv, book: Str = handbook_json, rates: Str = rates_json }
+
+fn with_files(files: Files, scene: fn()) {
+  disk = [("tally.csv", files.tally), ("book.json", files.book), ("rates.json", files.rates)]
+  scenarios.run(main, autostart: false, files: disk.map(file => (file.0, file.1.bytes)), scene)
 }
 
-fn write_tally(rows: Str) {
-  write_file("tally.csv", "load,log,length_cm,butt_mm,top_mm,defects\n{rows}\n")
+fn run_logvol(arguments: Str, files: Files = Files {}) -> CommandResult {
+  var ended = CommandResult {}
+  with_files(files, () => { ended = run_command(arguments) })
+  ended
 }
 
-fn write_crew_tally(rows: Str) {
-  write_file("tally.csv", "crew,load,log,length_cm,butt_mm,top_mm,defects\n{rows}\n")
+fn run_measure(tally: Str, book: Str = handbook_json) -> CommandResult {
+  run_logvol("measure book.json tally.csv", Files { tally, book })
 }
+
+fn run_explain(tally: Str, load_and_log: Str, book: Str = handbook_json) -> CommandResult {
+  run_logvol("explain book.json tally.csv {load_and_log}", Files { tally, book })
+}
+
+fn run_compare(tally: Str) -> CommandResult {
+  run_logvol("compare book.json tally.csv", Files { tally })
+}
+
+fn run_chart(tally: Str, options: Str = "") -> CommandResult {
+  run_logvol("chart book.json tally.csv {options}", Files { tally })
+}
+
+fn run_pay(tally: Str, options: Str = "", rates: Str = rates_json) -> CommandResult {
+  run_logvol("pay book.json tally.csv rates.json {options}", Files { tally, rates })
+}
+
+fn tally_of(rows: Str) -> Text { "load,log,length_cm,butt_mm,top_mm,defects\n{rows}\n" }
+
+fn crew_tally_of(rows: Str) -> Text { "crew,{tally_of(rows)}" }
+
+fn report(stdout: Str) -> CommandResult { CommandResult { stdout } }
 
 fn refusal(message: Str) -> CommandResult {
   CommandResult { exit_code: 1, stderr: "logvol: {message}\n" }
 }
 
-test "measure prints a ticket for each truckload" with scenarios {
+test "measure prints a ticket for each truckload" {
   expected = """
     Load North
     Log    Length cm  Gross m³  Defects m³    Sound  Paid m³
@@ -37,12 +66,10 @@ test "measure prints a ticket for each truckload" with scenarios {
     To pay: 0.7180 m³, from 5 logs
 
     """
-  with_tool(() => {
-    expect run_command("measure book.json tally.csv") == CommandResult { stdout: expected }
-  })
+  expect run_measure(tally_csv) == report(expected)
 }
 
-test "explain shows one log's sections and trim" with scenarios {
+test "explain shows one log's sections and trim" {
   expected = """
     Part       Place cm  Diameter mm  Gross m³  Defects m³    Sound
     Section 1     0-300      360-330    0.2810      0.0879   68.71%
@@ -54,22 +81,16 @@ test "explain shows one log's sections and trim" with scenarios {
     To pay: 0.4274 m³
 
     """
-  with_tool(() => {
-    expect run_command("explain book.json tally.csv North 2") == CommandResult { stdout: expected }
-    expect run_command("explain book.json tally.csv South 2").stdout.contains("is too defective")
-    expect run_command("explain book.json tally.csv North 3")
-      == refusal("tally.csv has no log 3 in load North")
-  })
+  expect run_explain(tally_csv, "North 2") == report(expected)
+  expect run_explain(tally_csv, "South 2").stdout.contains("is too defective")
+  expect run_explain(tally_csv, "North 3") == refusal("tally.csv has no log 3 in load North")
 }
 
-test "explain finds a log by names that were copied with their spaces" with scenarios {
-  with_tool(() => {
-    expect run_command("explain book.json tally.csv ' North' '2\u{a0}'")
-      == run_command("explain book.json tally.csv North 2")
-  })
+test "explain finds a log by names that were copied with their spaces" {
+  expect run_explain(tally_csv, "' North' '2\u{a0}'") == run_explain(tally_csv, "North 2")
 }
 
-test "a split costs the wood where it lies, so the true sound share decides" with scenarios {
+test "a split costs the wood where it lies, so the true sound share decides" {
   rows = """
     A,1,310,400,300,wedge 140-300cm 0-360deg
     A,2,310,400,300,wedge 0-145cm 0-360deg
@@ -92,13 +113,10 @@ test "a split costs the wood where it lies, so the true sound share decides" wit
     To pay: 0.6856 m³, from 6 logs
 
     """
-  with_tool(() => {
-    write_tally(rows)
-    expect run_command("measure book.json tally.csv") == CommandResult { stdout: expected }
-  })
+  expect run_measure(tally_of(rows)) == report(expected)
 }
 
-test "a core costs its own area, cut off at the bark where it lies" with scenarios {
+test "a core costs its own area, cut off at the bark where it lies" {
   rows = """
     A,1,310,400,300,core 0-100cm 120mm
     A,2,310,400,300,core 200-300cm 120mm
@@ -121,13 +139,10 @@ test "a core costs its own area, cut off at the bark where it lies" with scenari
     To pay: 1.4997 m³, from 6 logs
 
     """
-  with_tool(() => {
-    write_tally(rows)
-    expect run_command("measure book.json tally.csv") == CommandResult { stdout: expected }
-  })
+  expect run_measure(tally_of(rows)) == report(expected)
 }
 
-test "explain follows the taper in sections of different lengths" with scenarios {
+test "explain follows the taper in sections of different lengths" {
   rows = "T1,9,725,452,318,core 0-290cm 150mm; wedge 0-120cm 330-60deg; wedge 80-330cm 20-110deg; wedge 650-725cm 180-270deg"
   expected = """
     Part       Place cm  Diameter mm  Gross m³  Defects m³   Sound
@@ -141,13 +156,10 @@ test "explain follows the taper in sections of different lengths" with scenarios
     To pay: 0.6695 m³
 
     """
-  with_tool(() => {
-    write_tally(rows)
-    expect run_command("explain book.json tally.csv T1 9") == CommandResult { stdout: expected }
-  })
+  expect run_explain(tally_of(rows), "T1 9") == report(expected)
 }
 
-test "defects follow the taper of the largest log, in the longest sections" with scenarios {
+test "defects follow the taper of the largest log, in the longest sections" {
   rows = "A,1,20000,20000,9000,wedge 0-3000cm 0-200deg; core 2000-15000cm 13000mm; wedge 19000-20000cm 10-20deg"
   expected = """
     Load A
@@ -158,18 +170,12 @@ test "defects follow the taper of the largest log, in the longest sections" with
     To pay: 14167.0898 m³, from 1 log
 
     """
-  with_tool(() => {
-    write_file(
-      "long.json",
-      `{"trim_cm": 1, "length_step_cm": 1, "max_section_cm": 10000,`
-        + `"diameter_step_mm": 1, "diameter_rounding": "half_even", "min_sound_percent": 30}`,
-    )
-    write_tally(rows)
-    expect run_command("measure long.json tally.csv") == CommandResult { stdout: expected }
-  })
+  book = `{"trim_cm": 1, "length_step_cm": 1, "max_section_cm": 10000,`
+    + `"diameter_step_mm": 1, "diameter_rounding": "half_even", "min_sound_percent": 30}`
+  expect run_measure(tally_of(rows), book) == report(expected)
 }
 
-test "a shell costs the wood outside its diameter, and can reject a log" with scenarios {
+test "a shell costs the wood outside its diameter, and can reject a log" {
   rows = """
     T1,1,410,300,300,shell 0-200cm 240mm
     T1,2,410,300,300,shell 0-410cm 300mm
@@ -192,13 +198,10 @@ test "a shell costs the wood outside its diameter, and can reject a log" with sc
     To pay: 1.0811 m³, from 6 logs
 
     """
-  with_tool(() => {
-    write_tally(rows)
-    expect run_command("measure book.json tally.csv") == CommandResult { stdout: expected }
-  })
+  expect run_measure(tally_of(rows)) == report(expected)
 }
 
-test "a shell follows the taper, whichever end is wider" with scenarios {
+test "a shell follows the taper, whichever end is wider" {
   rows = """
     T3,1,310,200,262,shell 100-310cm 230mm
     T3,2,510,300,250,shell 0-100cm 260mm; shell 100-220cm 250mm
@@ -213,13 +216,10 @@ test "a shell follows the taper, whichever end is wider" with scenarios {
     To pay: 0.3838 m³, from 2 logs
 
     """
-  with_tool(() => {
-    write_tally(rows)
-    expect run_command("measure book.json tally.csv") == CommandResult { stdout: expected }
-  })
+  expect run_measure(tally_of(rows)) == report(expected)
 }
 
-test "explain shows a shell only where the log is wider than it" with scenarios {
+test "explain shows a shell only where the log is wider than it" {
   rows = "T1,7,610,400,278,shell 0-610cm 360mm"
   expected = """
     Part       Place cm  Diameter mm  Gross m³  Defects m³    Sound
@@ -232,13 +232,10 @@ test "explain shows a shell only where the log is wider than it" with scenarios 
     To pay: 0.5287 m³
 
     """
-  with_tool(() => {
-    write_tally(rows)
-    expect run_command("explain book.json tally.csv T1 7") == CommandResult { stdout: expected }
-  })
+  expect run_explain(tally_of(rows), "T1 7") == report(expected)
 }
 
-test "explain shows shells beside other defects" with scenarios {
+test "explain shows shells beside other defects" {
   rows = "T2,1,910,420,330,shell 0-150cm 380mm; core 320-500cm 90mm; wedge 620-700cm 350-20deg; shell 750-910cm 300mm"
   expected = """
     Part       Place cm  Diameter mm  Gross m³  Defects m³   Sound
@@ -252,13 +249,10 @@ test "explain shows shells beside other defects" with scenarios {
     To pay: 0.9229 m³
 
     """
-  with_tool(() => {
-    write_tally(rows)
-    expect run_command("explain book.json tally.csv T2 1") == CommandResult { stdout: expected }
-  })
+  expect run_explain(tally_of(rows), "T2 1") == report(expected)
 }
 
-test "compare shows what shells cost under Defects" with scenarios {
+test "compare shows what shells cost under Defects" {
   rows = """
     T1,1,410,305,285,shell 0-200cm 240mm
     T2,1,510,356,305,core 0-120cm 80mm; shell 300-510cm 280mm
@@ -275,13 +269,10 @@ test "compare shows what shells cost under Defects" with scenarios {
     difference by cause, in m³. Taper includes trim, and Defects includes rejections.
 
     """
-  with_tool(() => {
-    write_tally(rows)
-    expect run_command("compare book.json tally.csv") == CommandResult { stdout: expected }
-  })
+  expect run_compare(tally_of(rows)) == report(expected)
 }
 
-test "a shell counts toward a log's grade" with scenarios {
+test "a shell counts toward a log's grade" {
   rows = """
     West,T1,1,410,300,300,shell 0-200cm 240mm
     West,T1,2,410,300,300,shell 0-410cm 240mm
@@ -300,48 +291,36 @@ test "a shell counts toward a log's grade" with scenarios {
     Rejected: 1 log
 
     """
-  with_tool(() => {
-    write_crew_tally(rows)
-    expect run_command(pay_command) == CommandResult { stdout: expected }
-  })
+  expect run_pay(crew_tally_of(rows)) == report(expected)
 }
 
-test "a shell that's wider than its log refuses the tally" with scenarios {
-  with_tool(() => {
-    write_tally("T1,1,410,300,280,shell 0-200cm 301mm")
-    expect run_command("measure book.json tally.csv") == refusal(
-      "tally.csv, line 2: the defect `shell 0-200cm 301mm` has to be at least 1 mm wide, and no wider than the log"
-    )
-  })
+test "a shell that's wider than its log refuses the tally" {
+  expect run_measure(tally_of("T1,1,410,300,280,shell 0-200cm 301mm")) == refusal(
+    "tally.csv, line 2: the defect `shell 0-200cm 301mm` has to be at least 1 mm wide, and no wider than the log"
+  )
 }
 
-test "a shell in another column refuses the tally" with scenarios {
+test "a shell in another column refuses the tally" {
   tally = """
     load,log,length_cm,butt_mm,top_mm,defects,note
     T1,1,410,300,280,core 0-100cm 50mm,shell 200-300cm 240mm
     """
-  with_tool(() => {
-    write_file("tally.csv", tally)
-    expect run_command("measure book.json tally.csv") == refusal(
-      "tally.csv, line 2: the defect `shell 200-300cm 240mm` belongs in the defects column, with `;` between defects"
-    )
-  })
+  expect run_measure(tally) == refusal(
+    "tally.csv, line 2: the defect `shell 200-300cm 240mm` belongs in the defects column, with `;` between defects"
+  )
 }
 
-test "a shell in the middle of a note refuses the tally" with scenarios {
+test "a shell in the middle of a note refuses the tally" {
   tally = """
     load,log,length_cm,butt_mm,top_mm,defects,note
     A,1,410,300,300,,"burnt, shell 0–400cm 150mm"
     """
-  with_tool(() => {
-    write_file("tally.csv", tally)
-    expect run_command("measure book.json tally.csv") == refusal(
-      "tally.csv, line 2: the defect `burnt, shell 0–400cm 150mm` belongs in the defects column, with `;` between defects"
-    )
-  })
+  expect run_measure(tally) == refusal(
+    "tally.csv, line 2: the defect `burnt, shell 0–400cm 150mm` belongs in the defects column, with `;` between defects"
+  )
 }
 
-test "compare sets each load beside the old routine's total" with scenarios {
+test "compare sets each load beside the old routine's total" {
   expected = """
     Load   Logs  Book m³  Old m³  Old - book         %  Rounding    Taper  Defects
     North     2   0.5531  0.5640     +0.0109    +1.97%   +0.0142  -0.0037  +0.0004
@@ -352,12 +331,10 @@ test "compare sets each load beside the old routine's total" with scenarios {
     difference by cause, in m³. Taper includes trim, and Defects includes rejections.
 
     """
-  with_tool(() => {
-    expect run_command("compare book.json tally.csv") == CommandResult { stdout: expected }
-  })
+  expect run_compare(tally_csv) == report(expected)
 }
 
-test "compare shows nothing under Rounding for a log that the old routine culls" with scenarios {
+test "compare shows nothing under Rounding for a log that the old routine culls" {
   rows = """
     A,38,615,247,181,core 0-615cm 145mm; wedge 0-111cm 260-350deg
     B,1,410,254,234,core 0-400cm 171mm
@@ -376,13 +353,10 @@ test "compare shows nothing under Rounding for a log that the old routine culls"
     difference by cause, in m³. Taper includes trim, and Defects includes rejections.
 
     """
-  with_tool(() => {
-    write_tally(rows)
-    expect run_command("compare book.json tally.csv") == CommandResult { stdout: expected }
-  })
+  expect run_compare(tally_of(rows)) == report(expected)
 }
 
-test "chart shows the difference by diameter and length" with scenarios {
+test "chart shows the difference by diameter and length" {
   expected = """
     How much more the old routine paid: Rounding alone is a percentage of its own
     unrounded pay, and Whole difference is a percentage of what the book pays
@@ -408,14 +382,11 @@ test "chart shows the difference by diameter and length" with scenarios {
     By length, the old rounding most favored 3-6 m (3 logs), at +10.18%.
 
     """
-  with_tool(() => {
-    expect run_command("chart book.json tally.csv --diameter-class 10 --length-class 300")
-      == CommandResult { stdout: expected }
-    expect run_command("chart book.json tally.csv --length-class 0").exit_code == 2
-  })
+  expect run_chart(tally_csv, "--diameter-class 10 --length-class 300") == report(expected)
+  expect run_chart(tally_csv, "--length-class 0").exit_code == 2
 }
 
-test "a log that a shell rejects doesn't turn the chart's finding" with scenarios {
+test "a log that a shell rejects doesn't turn the chart's finding" {
   rows = """
     A,1,410,205,195,
     A,2,410,305,295,
@@ -444,13 +415,10 @@ test "a log that a shell rejects doesn't turn the chart's finding" with scenario
     By length, the old rounding most favored 4-6 m (3 logs), at +7.41%.
 
     """
-  with_tool(() => {
-    write_tally(rows)
-    expect run_command("chart book.json tally.csv") == CommandResult { stdout: expected }
-  })
+  expect run_chart(tally_of(rows)) == report(expected)
 }
 
-test "the chart's Rounding alone leaves out culls, but not what the book rejects" with scenarios {
+test "the chart's Rounding alone leaves out culls, but not what the book rejects" {
   rows = """
     A,1,410,255,245,
     A,2,310,405,295,
@@ -486,45 +454,32 @@ test "the chart's Rounding alone leaves out culls, but not what the book rejects
     By length, the old rounding most favored 4-6 m (1 log), at +8.20%.
 
     """
-  with_tool(() => {
-    write_tally(rows)
-    expect run_command("chart book.json tally.csv") == CommandResult { stdout: expected }
-  })
+  expect run_chart(tally_of(rows)) == report(expected)
 }
 
 const sample_tally: Str = embed "../examples/tally.csv"
 
-test "one log that the old routine would cull doesn't turn the sample's finding" with scenarios {
-  with_tool(() => {
-    write_file("tally.csv", sample_tally)
-    lines = run_command("chart book.json tally.csv").stdout.lines().map(line => "{line}")
-    finding = lines.last() else panic("the chart is empty")
-    expect finding.starts_with("By length, the old rounding most favored 10-12 m (")
-    expect finding.ends_with("at +2.27%.")
-    expect lines.first_where(line => line.starts_with("6-8 m"))?.words().get(3) == "+2.13%"
-  })
+test "one log that the old routine would cull doesn't turn the sample's finding" {
+  lines = run_chart(sample_tally).stdout.lines().map(line => "{line}")
+  finding = lines.last() else panic("the chart is empty")
+  expect finding.starts_with("By length, the old rounding most favored 10-12 m (")
+  expect finding.ends_with("at +2.27%.")
+  expect lines.first_where(line => line.starts_with("6-8 m"))?.words().get(3) == "+2.13%"
 }
 
-test "bad input is named, and nothing is printed" with scenarios {
-  with_tool(() => {
-    expect run_command("measure x tally.csv") == refusal("x: no such file or folder")
-
-    write_file("bad.json", handbook_json.replace(": 300", ": 5"))
-    expect run_command("measure bad.json tally.csv")
-      == refusal("bad.json: max_section_cm is less than length_step_cm")
-
-    write_file("bad.csv", "{tally_csv}\nSouth,4,0,300,300,")
-    expect run_command("measure book.json bad.csv")
-      == refusal("bad.csv, line 7: length_cm: must be 1 to 20000")
-
-    expect run_command("measure book.json").exit_code == 2
-  })
+test "bad input is named, and nothing is printed" {
+  expect run_logvol("measure x tally.csv") == refusal("x: no such file or folder")
+  expect run_measure(tally_csv, book: handbook_json.replace(": 300", ": 5"))
+    == refusal("book.json: max_section_cm is less than length_step_cm")
+  expect run_measure("{tally_csv}\nSouth,4,0,300,300,")
+    == refusal("tally.csv, line 7: length_cm: must be 1 to 20000")
+  expect run_logvol("measure book.json").exit_code == 2
 }
 
 const joined_rows = "a cell has both a line break and a comma: write out any ditto marks, "
   + "or take the commas or the line breaks out of that cell"
 
-test "ditto marks don't hide a log when one of their rows lacks a comma" with scenarios {
+test "ditto marks don't hide a log when one of their rows lacks a comma" {
   tally = """
     load,log,length_cm,butt_mm,top_mm,defects,note
     A,1,410,300,300,,wet
@@ -532,13 +487,10 @@ test "ditto marks don't hide a log when one of their rows lacks a comma" with sc
     A,3,410,300,300,"
 
     """
-  with_tool(() => {
-    write_file("tally.csv", tally)
-    expect run_command("measure book.json tally.csv") == refusal("tally.csv, line 3: {joined_rows}")
-  })
+  expect run_measure(tally) == refusal("tally.csv, line 3: {joined_rows}")
 }
 
-test "ditto marks don't hide a crew when one of their rows has a wrapped cell" with scenarios {
+test "ditto marks don't hide a crew when one of their rows has a wrapped cell" {
   tally = """
     crew,load,log,length_cm,butt_mm,top_mm,defects,note
     West,A,1,410,300,300,,wet
@@ -547,13 +499,10 @@ test "ditto marks don't hide a crew when one of their rows has a wrapped cell" w
     East,A,3,410,300,300,,"
 
     """
-  with_tool(() => {
-    write_file("tally.csv", tally)
-    expect run_command("{pay_command} --csv") == refusal("tally.csv, line 3: {joined_rows}")
-  })
+  expect run_pay(tally, "--csv") == refusal("tally.csv, line 3: {joined_rows}")
 }
 
-test "a good tally is measured, whatever its notes, names and other headings" with scenarios {
+test "a good tally is measured, whatever its notes, names and other headings" {
   tally = """
     load,log,length_cm,butt_mm,top_mm,defects,"Felling
     date",crew,block,note,truck,note
@@ -579,40 +528,32 @@ test "a good tally is measured, whatever its notes, names and other headings" wi
     To pay: 0.8376 m³, from 3 logs
 
     """
-  with_tool(() => {
-    write_file("tally.csv", tally)
-    expect run_command("measure book.json tally.csv") == CommandResult { stdout: expected }
-  })
+  expect run_measure(tally) == report(expected)
 }
 
-test "a repeated heading that's read refuses the tally, and is named" with scenarios {
+test "a repeated heading that's read refuses the tally, and is named" {
   tally = """
     load,log,length_cm,butt_mm,top_mm,defects,top_mm
     A,1,410,300,300,,280
 
     """
-  with_tool(() => {
-    write_file("tally.csv", tally)
-    expect run_command("measure book.json tally.csv")
-      == refusal("tally.csv, line 1: there's more than one column named top_mm")
-  })
+  expect run_measure(tally)
+    == refusal("tally.csv, line 1: there's more than one column named top_mm")
 }
 
-test "every command refuses a tally with look-alike names" with scenarios {
+test "every command refuses a tally with look-alike names" {
   command = each("measure", "compare", "chart", "explain")
   arguments = "{command} book.json tally.csv{if command == "explain" { " T1 7" } else { "" }}"
-  with_tool(() => {
-    write_tally("T1,7,310,400,300,\nT1,8,410,300,260,\nT1,07,310,400,300,")
-    expect run_command(arguments)
-      == refusal("tally.csv, line 4: log 07 of load T1 looks like log 7 on line 2")
+  tags = tally_of("T1,7,310,400,300,\nT1,8,410,300,260,\nT1,07,310,400,300,")
+  expect run_logvol(arguments, Files { tally: tags })
+    == refusal("tally.csv, line 4: log 07 of load T1 looks like log 7 on line 2")
 
-    write_tally("T1,7,310,400,300,\nT2,7,410,300,260,\nt01,8,310,400,300,")
-    expect run_command(arguments)
-      == refusal("tally.csv, line 4: load t01 looks like load T1 on line 2")
-  })
+  loads = tally_of("T1,7,310,400,300,\nT2,7,410,300,260,\nt01,8,310,400,300,")
+  expect run_logvol(arguments, Files { tally: loads })
+    == refusal("tally.csv, line 4: load t01 looks like load T1 on line 2")
 }
 
-test "names that don't look alike are paid, and keep their capitals and zeros" with scenarios {
+test "names that don't look alike are paid, and keep their capitals and zeros" {
   rows = """
     T1,7,310,400,300,
     T1,70,310,400,300,
@@ -641,40 +582,28 @@ test "names that don't look alike are paid, and keep their capitals and zeros" w
     To pay: 1.9303 m³, from 7 logs
 
     """
-  with_tool(() => {
-    write_tally(rows)
-    expect run_command("measure book.json tally.csv") == CommandResult { stdout: expected }
-  })
+  expect run_measure(tally_of(rows)) == report(expected)
 }
 
-test "explain doesn't find a log by a look-alike name" with scenarios {
-  with_tool(() => {
-    expect run_command("explain book.json tally.csv north 2")
-      == refusal("tally.csv has no log 2 in load north")
-    expect run_command("explain book.json tally.csv North 02")
-      == refusal("tally.csv has no log 02 in load North")
-  })
+test "explain doesn't find a log by a look-alike name" {
+  expect run_explain(tally_csv, "north 2") == refusal("tally.csv has no log 2 in load north")
+  expect run_explain(tally_csv, "North 02") == refusal("tally.csv has no log 02 in load North")
 }
 
-test "names can't send escapes to the terminal" with scenarios {
-  with_tool(() => {
-    write_file("odd.csv", "{tally_csv}\n\x1b[2J,\x1b[2J,410,300,300,")
-    run = run_command("measure book.json odd.csv")
-    expect run.exit_code == 0 and not run.stdout.contains("\x1b")
-  })
+test "names can't send escapes to the terminal" {
+  run = run_measure("{tally_csv}\n\x1b[2J,\x1b[2J,410,300,300,")
+  expect run.exit_code == 0 and not run.stdout.contains("\x1b")
 }
 
-test "a reader that goes away ends the tool with 141" with scenarios {
-  with_tool(() => {
+test "a reader that goes away ends the tool with 141" {
+  with_files(Files {}, () => {
     process = start_command("measure book.json tally.csv")
     process.close_output()
     expect process.wait_for_exit(1m) == 141
   })
 }
 
-const pay_command = "pay book.json tally.csv rates.json"
-
-test "pay prints a statement for each crew" with scenarios {
+test "pay prints a statement for each crew" {
   rows = """
     West,T2,1,610,255,211,
     East,T1,1,552,352,292,core 0-247cm 133mm
@@ -710,13 +639,10 @@ test "pay prints a statement for each crew" with scenarios {
     Rejected: 2 logs
 
     """
-  with_tool(() => {
-    write_crew_tally(rows)
-    expect run_command(pay_command) == CommandResult { stdout: expected }
-  })
+  expect run_pay(crew_tally_of(rows)) == report(expected)
 }
 
-test "pay --csv prints a row for each crew" with scenarios {
+test "pay --csv prints a row for each crew" {
   rows = """
     West,T2,1,610,255,211,
     "Ng, Li",T1,1,552,352,292,core 0-247cm 133mm
@@ -737,25 +663,19 @@ test "pay --csv prints a row for each crew" with scenarios {
     North,0,0.0000,0.00,0,0.0000,1
 
     """
-  with_tool(() => {
-    write_crew_tally(rows)
-    expect run_command("{pay_command} --csv") == CommandResult { stdout: expected }
-  })
+  expect run_pay(crew_tally_of(rows), "--csv") == report(expected)
 }
 
 const readme: Str = embed "../README.md"
 const sample_crews: Str = embed "../examples/crews.csv"
 
-test "the README's example of pay runs as shown" with scenarios {
-  with_tool(() => {
-    write_file("tally.csv", sample_crews)
-    run = run_command(each(pay_command, "{pay_command} --csv"))
-    expect run.exit_code == 0
-    expect readme.replace("\n    ", "\n").contains("\n\n{run.stdout}\n")
-  })
+test "the README's example of pay runs as shown" {
+  run = run_pay(sample_crews, each("", "--csv"))
+  expect run.exit_code == 0
+  expect readme.replace("\n    ", "\n").contains("\n\n{run.stdout}\n")
 }
 
-test "pay grades and holds logs exactly at the limits" with scenarios {
+test "pay grades and holds logs exactly at the limits" {
   rows = """
     West,A,1,410,290,250,wedge 0-410cm 0-90deg
     West,B,1,409,290,250,
@@ -782,13 +702,10 @@ test "pay grades and holds logs exactly at the limits" with scenarios {
     Rejected: 0 logs
 
     """
-  with_tool(() => {
-    write_crew_tally(rows)
-    expect run_command(pay_command) == CommandResult { stdout: expected }
-  })
+  expect run_pay(crew_tally_of(rows)) == report(expected)
 }
 
-test "pay holds a log for its length, after rejection and before taper" with scenarios {
+test "pay holds a log for its length, after rejection and before taper" {
   rows = """
     West,A,1,410,300,280,
     West,A,2,4100,300,280,
@@ -818,13 +735,10 @@ test "pay holds a log for its length, after rejection and before taper" with sce
     Rejected: 1 log
 
     """
-  with_tool(() => {
-    write_crew_tally(rows)
-    expect run_command(pay_command) == CommandResult { stdout: expected }
-  })
+  expect run_pay(crew_tally_of(rows)) == report(expected)
 }
 
-test "pay rounds each row once, and lists a crew with nothing paid" with scenarios {
+test "pay rounds each row once, and lists a crew with nothing paid" {
   rows = """
     West,A,1,310,200,180,
     West,A,2,310,210,190,
@@ -847,64 +761,48 @@ test "pay rounds each row once, and lists a crew with nothing paid" with scenari
     Rejected: 1 log
 
     """
-  with_tool(() => {
-    write_crew_tally(rows)
-    write_file("rates.json", `{"max_taper_mm_per_m": 40, "grades": [{"name": "Any", "price": 50}]}`)
-    expect run_command(pay_command) == CommandResult { stdout: expected }
-  })
+  rates = `{"max_taper_mm_per_m": 40, "grades": [{"name": "Any", "price": 50}]}`
+  expect run_pay(crew_tally_of(rows), rates: rates) == report(expected)
 }
 
-test "pay prints its closing lines for a tally with no logs" with scenarios {
+test "pay prints its closing lines for a tally with no logs" {
   expected = """
     To pay: 0.00 for 0.0000 m³, from 0 logs
     Held: 0.0000 m³, from 0 logs
     Rejected: 0 logs
 
     """
-  with_tool(() => {
-    write_crew_tally("")
-    expect run_command(pay_command) == CommandResult { stdout: expected }
-  })
+  expect run_pay(crew_tally_of("")) == report(expected)
 }
 
-test "pay names a bad file, and prints nothing" with scenarios {
-  with_tool(() => {
-    expect run_command(pay_command) == refusal("tally.csv, line 1: there's no column named crew")
+test "pay names a bad file, and prints nothing" {
+  expect run_pay(tally_csv) == refusal("tally.csv, line 1: there's no column named crew")
+  expect run_pay(crew_tally_of("Gang 7,T1,1,410,290,250,\ngang 07,T2,1,410,290,250,"))
+    == refusal("tally.csv, line 3: crew gang 07 looks like crew Gang 7 on line 2")
+  expect run_pay(crew_tally_of("West,T1,7,410,290,250,\nEast,T1,07,410,290,250,"))
+    == refusal("tally.csv, line 3: log 07 of load T1 looks like log 7 on line 2")
 
-    write_crew_tally("Gang 7,T1,1,410,290,250,\ngang 07,T2,1,410,290,250,")
-    expect run_command(pay_command)
-      == refusal("tally.csv, line 3: crew gang 07 looks like crew Gang 7 on line 2")
+  tally = crew_tally_of("West,T1,1,410,290,250,")
+  expect run_logvol("pay book.json tally.csv x", Files { tally })
+    == refusal("x: no such file or folder")
+  expect run_logvol("pay book.json tally.csv", Files { tally }).exit_code == 2
 
-    write_crew_tally("West,T1,7,410,290,250,\nEast,T1,07,410,290,250,")
-    expect run_command(pay_command)
-      == refusal("tally.csv, line 3: log 07 of load T1 looks like log 7 on line 2")
-
-    write_crew_tally("West,T1,1,410,290,250,")
-    expect run_command("pay book.json tally.csv x") == refusal("x: no such file or folder")
-    expect run_command("pay book.json tally.csv").exit_code == 2
-
-    write_file(
-      "rates.json",
-      `{"max_taper_mm_per_m": 40, "grades": [{"name": "Pulp", "price": 9.25, "min_diameter_mm": 80},`
-        + `{"name": "Saw", "price": 18.5, "min_diameter_mm": 250, "min_length_cm": 400,`
-        + `"min_sound_percent": 75}]}`,
-    )
-    expect run_command(pay_command)
-      == refusal("rates.json: no log can reach grade Saw, since grade Pulp takes it first")
-  })
+  rates =
+    `{"max_taper_mm_per_m": 40, "grades": [{"name": "Pulp", "price": 9.25, "min_diameter_mm": 80},`
+      + `{"name": "Saw", "price": 18.5, "min_diameter_mm": 250, "min_length_cm": 400,`
+      + `"min_sound_percent": 75}]}`
+  expect run_pay(tally, rates: rates)
+    == refusal("rates.json: no log can reach grade Saw, since grade Pulp takes it first")
 }
 
-test "names in a statement can't send escapes to the terminal" with scenarios {
-  with_tool(() => {
-    names = "\x1b[2J,\x1b[2J,\x1b[2J"
-    write_crew_tally("{names}1,410,300,300,\n{names}2,410,3000,300,\n{names}3,15,300,300,")
-    write_file("rates.json", rates_json.replace("Saw", `\u001b[2J`))
-    run = run_command(each(pay_command, "{pay_command} --csv"))
-    expect run.exit_code == 0 and not run.stdout.contains("\x1b")
-  })
+test "names in a statement can't send escapes to the terminal" {
+  names = "\x1b[2J,\x1b[2J,\x1b[2J"
+  rows = "{names}1,410,300,300,\n{names}2,410,3000,300,\n{names}3,15,300,300,"
+  run = run_pay(crew_tally_of(rows), each("", "--csv"), rates_json.replace("Saw", `\u001b[2J`))
+  expect run.exit_code == 0 and not run.stdout.contains("\x1b")
 }
 
-test "measure still ignores crews, even blank or look-alike ones" with scenarios {
+test "measure ignores crews, even blank or look-alike ones" {
   rows = """
     West,T1,1,410,290,250,
     west,T1,2,610,3000,250,
@@ -921,8 +819,5 @@ test "measure still ignores crews, even blank or look-alike ones" with scenarios
     To pay: 17.5647 m³, from 3 logs
 
     """
-  with_tool(() => {
-    write_crew_tally(rows)
-    expect run_command("measure book.json tally.csv") == CommandResult { stdout: expected }
-  })
+  expect run_measure(crew_tally_of(rows)) == report(expected)
 }
