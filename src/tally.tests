@@ -557,6 +557,20 @@ test "every other rule of the tally holds when crews are read, and across crews"
   expect crew_problem_in(text) == problem_in(text)
 }
 
+test "a row's faults are reported in one order, with its crew's last" {
+  (row, problem) = each(
+    ("west,t1,8,0,300,260,knot,core1cm", "the defect `core1cm` belongs"),
+    ("west,t1,8,0,300,260,knot,", "length_cm: must be"),
+    ("west,t1,8,410,300,260,knot,", "load t1 looks like"),
+    ("west,T1,7,410,300,260,knot,", "log 7 of load T1 is also"),
+    ("west,T1,8,410,300,260,knot,", "the defect `knot` should"),
+    (",T1,8,410,300,260,knot,", "the defect `knot` should"),
+    ("west,T1,8,410,300,260,,", "crew west looks like"),
+  )
+  text = "crew,{noted_header}West,T1,7,410,300,260,,\n{row}\nWest,T1,9,0,300,260,,"
+  expect crew_problem_in(text).starts_with("3: {problem}")
+}
+
 type Unread = note | capital | unnamed | padded | wrapped | with_comma
 
 table heading_of(column: Unread) -> Str {

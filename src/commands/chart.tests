@@ -114,3 +114,70 @@ test "one log that the old routine would cull doesn't turn the sample's finding"
   expect finding.ends_with("at +2.27%.")
   expect lines.first_where(line => line.starts_with("6-8 m"))?.words().get(3) == "+2.13%"
 }
+
+test "chart draws losses to the left, and leaves out classes with no logs" {
+  rows = """
+    A,1,410,1006,1006,
+    A,2,810,1006,1006,
+    A,3,160,400,204,
+    A,4,260,204,204,
+    """
+  expected = """
+    How much more the old routine paid: Rounding alone is a percentage of its own
+    unrounded pay, and Whole difference is a percentage of what the book pays
+
+    Diameter    Logs          Rounding alone           Whole difference
+    20-30 cm       1  -3.92%  ██████████│      -3.92%         ███│
+    30-40 cm       1  -1.30%        ▐███│     -12.90%  ██████████│
+    100-110 cm     2  +0.80%            │██    +0.80%            │▌
+
+    Length
+    0-2.5 m        1  -1.30%        ▐███│     -12.90%  ██████████│
+    2.5-5 m        2  +0.68%            │█▌    +0.68%            │▌
+    7.5-10 m       1  +0.80%            │██    +0.80%            │▌
+
+    Rounding alone  0-2.5 m  2.5-5 m  7.5-10 m
+    20-30 cm              ·   -3.92%         ·
+    30-40 cm         -1.30%        ·         ·
+    100-110 cm            ·   +0.80%    +0.80%
+
+    Whole difference  0-2.5 m  2.5-5 m  7.5-10 m
+    20-30 cm                ·   -3.92%         ·
+    30-40 cm          -12.90%        ·         ·
+    100-110 cm              ·   +0.80%    +0.80%
+
+    By diameter, the old rounding most favored 100-110 cm (2 logs), at +0.80%.
+    By length, the old rounding most favored 7.5-10 m (1 log), at +0.80%.
+
+    """
+  expect run_chart(tally_of(rows), "--diameter-class 10 --length-class 250") == report(expected)
+}
+
+test "chart has nothing to compare if the old routine pays for no log" {
+  rows = """
+    A,1,15,300,300,
+    A,2,410,300,300,wedge 0-400cm 0-120deg; wedge 0-400cm 30-150deg
+    """
+  expected = """
+    How much more the old routine paid: Rounding alone is a percentage of its own
+    unrounded pay, and Whole difference is a percentage of what the book pays
+
+    Diameter  Logs       Rounding alone            Whole difference
+    30-35 cm     2  n/a                  -100.00%  ██████████│
+
+    Length
+    0-2 m        1  n/a                       n/a
+    4-6 m        1  n/a                  -100.00%  ██████████│
+
+    Rounding alone  0-2 m  4-6 m
+    30-35 cm          n/a    n/a
+
+    Whole difference  0-2 m     4-6 m
+    30-35 cm            n/a  -100.00%
+
+    By diameter, there's nothing to compare.
+    By length, there's nothing to compare.
+
+    """
+  expect run_chart(tally_of(rows)) == report(expected)
+}

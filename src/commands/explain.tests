@@ -74,3 +74,25 @@ test "explain shows shells beside other defects" {
     """
   expect run_explain(tally_of(rows), "T2 1") == report(expected)
 }
+
+test "explain shows the working for a rejected log, by its handbook's rounding and threshold" {
+  book = `{"trim_cm": 10, "length_step_cm": 10, "max_section_cm": 300,`
+    + `"diameter_step_mm": 10, "diameter_rounding": "half_up", "min_sound_percent": 62.5}`
+  rows = """
+    A,1,310,300,300,
+    B,1,735,385,305,core 0-735cm 250mm; wedge 600-735cm 350-20deg
+    """
+  expected = """
+    Part       Place cm  Diameter mm  Gross m³  Defects m³   Sound
+    Section 1     0-240      390-360    0.2655      0.1178  55.62%
+    Section 2   240-480      360-330    0.2248      0.1178  47.58%
+    Section 3   480-720      330-310    0.1932      0.1207  37.52%
+    Trim        720-735
+    Log           0-735      385-305    0.6835      0.3563  47.86%
+
+    The handbook asks for 62.50% sound wood. This log is too defective.
+    To pay: 0.0000 m³
+
+    """
+  expect run_explain(tally_of(rows), "B 1", book) == report(expected)
+}

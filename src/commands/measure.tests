@@ -223,3 +223,33 @@ test "names can't send escapes to the terminal" {
   run = run_measure("{tally_csv}\n\x1b[2J,\x1b[2J,410,300,300,")
   expect run.exit_code == 0 and not run.stdout.contains("\x1b")
 }
+
+test "measure reads a spreadsheet's tally, under a coarser and stricter handbook" {
+  book = `{"trim_cm": 15, "length_step_cm": 30, "max_section_cm": 400,`
+    + `"diameter_step_mm": 10, "diameter_rounding": "down", "min_sound_percent": 66.67}`
+  lines = [
+    "\u{feff},,,",
+    "log,top_mm,butt_mm, load ,defects,length_cm",
+    "7,301,359, T  1 ,core 0-120cm 90mm;,640",
+    ",,,,,",
+    "",
+    "1,300,300,T2,wedge 0-410cm 0-120deg,410",
+    "8,290,300,T 1,,44",
+  ]
+  expected = """
+    Load T 1
+    Log    Length cm  Gross m³  Defects m³   Sound  Paid m³
+    7            640    0.5069      0.0076  98.49%   0.4993
+    8             44    0.0000      0.0000       -   0.0000  too short
+    Total               0.5069      0.0076           0.4993
+
+    Load T2
+    Log    Length cm  Gross m³  Defects m³   Sound  Paid m³
+    1            410    0.2757      0.0919  66.66%   0.0000  too defective
+    Total               0.2757      0.0919           0.0000
+
+    To pay: 0.4993 m³, from 3 logs
+
+    """
+  expect run_measure("{lines.join("\r\n")}\r\n", book) == report(expected)
+}

@@ -1,7 +1,8 @@
 // What the commands refuse, and how they say so.
 import server/scenarios { CommandResult }
 import /src/main {
-  Files, crew_tally_of, run_chart, run_explain, run_logvol, run_measure, run_pay, tally_of,
+  Files, crew_tally_of, run_chart, run_compare, run_explain, run_logvol, run_measure, run_pay,
+  tally_of,
 }
 import /src/samples { handbook_json, tally_csv }
 
@@ -44,6 +45,19 @@ test "pay names a bad file, and prints nothing" {
     == refusal("rates.json: no log can reach grade Saw, since grade Pulp takes it first")
 }
 
+test "a bad handbook is reported before a bad tally, except by explain, and bad rates last" {
+  (book, tally, rates) = (handbook_json.replace(": 300", ": 5"), "", "")
+  bad_book = refusal("book.json: max_section_cm is less than length_step_cm")
+  bad_tally = refusal("tally.csv, line 1: there's no column named load")
+  for command in ["measure", "compare", "chart"] {
+    expect run_logvol("{command} book.json tally.csv", Files { tally, book }) == bad_book
+  }
+
+  expect run_explain(tally, "A 1", book) == bad_tally
+  expect run_logvol("pay book.json tally.csv rates.json", Files { tally, book, rates }) == bad_book
+  expect run_pay(tally, rates: rates) == bad_tally
+}
+
 test "a repeated heading that's read refuses the tally, and is named" {
   tally = """
     load,log,length_cm,butt_mm,top_mm,defects,top_mm
@@ -52,6 +66,15 @@ test "a repeated heading that's read refuses the tally, and is named" {
     """
   expect run_measure(tally)
     == refusal("tally.csv, line 1: there's more than one column named top_mm")
+}
+
+test "pay refuses a repeated crew heading" {
+  tally = """
+    crew,load,log,length_cm,butt_mm,top_mm,defects,crew
+    West,A,1,410,300,300,,East
+
+    """
+  expect run_pay(tally) == refusal("tally.csv, line 1: there's more than one column named crew")
 }
 
 test "every command refuses a tally with look-alike names" {
@@ -69,6 +92,12 @@ test "every command refuses a tally with look-alike names" {
 test "a shell that's wider than its log refuses the tally" {
   expect run_measure(tally_of("T1,1,410,300,280,shell 0-200cm 301mm")) == refusal(
     "tally.csv, line 2: the defect `shell 0-200cm 301mm` has to be at least 1 mm wide, and no wider than the log"
+  )
+}
+
+test "a shell that can't be read is refused with an example of a shell" {
+  expect run_measure(tally_of("A,1,410,300,300,core 0-100cm 50mm; Shell 0-200cm 240mm")) == refusal(
+    "tally.csv, line 2: the defect `Shell 0-200cm 240mm` should look like `shell 0-150cm 240mm`"
   )
 }
 
@@ -116,6 +145,30 @@ test "ditto marks don't hide a crew when one of their rows has a wrapped cell" {
 
     """
   expect run_pay(tally, "--csv") == refusal("tally.csv, line 3: {joined_rows}")
+}
+
+test "ditto marks don't hide a log when no comma lies between them" {
+  tally = """
+    load,log,length_cm,butt_mm,top_mm,defects,note,block,truck
+    A,1,410,300,300,"
+    ",2,410,300,300
+
+    """
+  expect run_measure(tally) == refusal(
+    "tally.csv, line 2: a ditto mark seems to end this row, and another to begin the next: "
+      + "write them out, or take the line breaks out of the cell between them"
+  )
+}
+
+test "stray quotes are reported before an earlier row's fault" {
+  tally = """
+    load,log,length_cm,butt_mm,top_mm,defects,note
+    A,1,410,0,300,,
+    A,2,410,300,300,,"wet,
+    bent"
+
+    """
+  expect run_compare(tally) == refusal("tally.csv, line 3: {joined_rows}")
 }
 
 test "explain doesn't find a log that isn't there, even by a look-alike name" {
