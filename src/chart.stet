@@ -1,7 +1,7 @@
 // Charts how much more the old routine pays, by the logs' diameter and length.
 import cli
 import unicode
-import ./comparison { Compared, Totals, totals_by }
+import ./comparison { Compared, ComparedTotals, totals_by }
 import ./figures { signed_percent }
 import ./handbook { Percent }
 import ./logs { Length, Timber }
@@ -39,14 +39,14 @@ table Effect | title: Str {
   whole      | "Whole difference"
 }
 
-fn Effect.percent(self, totals: Totals) -> Percent? {
+fn Effect.percent(self, totals: ComparedTotals) -> Percent? {
   match self {
     :rounding => totals.rounding_percent()
     :whole => totals.difference_percent()
   }
 }
 
-data Band { class: Int, label: Text, totals: Totals }
+data Band { class: Int, label: Text, totals: ComparedTotals }
 
 // Returns the classes that have any logs, smallest first.
 fn bands(compared: [Compared], class_of: fn(Timber) -> Int, label: fn(Int) -> Text) -> List<Band> {
@@ -125,7 +125,7 @@ fn grid(
   effect: Effect,
   diameters: [Band],
   lengths: [Band],
-  cells: Map<(Int, Int), Totals>,
+  cells: Map<(Int, Int), ComparedTotals>,
 ) -> Text {
   var heading: List<Text> = [effect.title]
   for length in lengths { heading.push(length.label) }

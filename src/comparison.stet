@@ -7,7 +7,7 @@ import ./tally { Entry }
 
 // What the two methods pay for some logs. The last three fields are how much more the old routine
 // pays for each reason, and they account for the whole difference.
-pub type Totals {
+pub type ComparedTotals {
   pub readonly logs: Int = 0,
   pub readonly by_book: Volume = 0,
   pub readonly by_old: Volume = 0,
@@ -18,7 +18,7 @@ pub type Totals {
 }
   claim @by_old - @by_book == @rounding + @taper + @defects
 
-fn Totals.of_log(book: Scale, legacy: OldScale) -> Totals {
+fn ComparedTotals.of_log(book: Scale, legacy: OldScale) -> ComparedTotals {
   claim result.logs == 1 and result.by_book == book.paid and result.by_old == legacy.paid
 
   // A cull is a rejection, even if rounding tipped it, so it goes under Defects.
@@ -32,7 +32,7 @@ fn Totals.of_log(book: Scale, legacy: OldScale) -> Totals {
     legacy.unrounded_gross - book.gross
   }
 
-  Totals {
+  ComparedTotals {
     logs: 1,
     by_book: book.paid,
     by_old: legacy.paid,
@@ -45,12 +45,14 @@ fn Totals.of_log(book: Scale, legacy: OldScale) -> Totals {
 
 // Both figures of `rounding_percent` are the same for a log, whatever the book makes of it.
 pub proof fn rounding_ignores_the_book(book: Scale, other: Scale, legacy: OldScale) {
-  claim Totals.of_log(book, legacy).rounding == Totals.of_log(other, legacy).rounding
-  claim Totals.of_log(book, legacy).unrounded == Totals.of_log(other, legacy).unrounded
+  claim ComparedTotals.of_log(book, legacy).rounding
+    == ComparedTotals.of_log(other, legacy).rounding
+  claim ComparedTotals.of_log(book, legacy).unrounded
+    == ComparedTotals.of_log(other, legacy).unrounded
 }
 
-fn Totals.plus(self, other: Totals) -> Totals {
-  Totals {
+fn ComparedTotals.plus(self, other: ComparedTotals) -> ComparedTotals {
+  ComparedTotals {
     logs: @logs + other.logs,
     by_book: @by_book + other.by_book,
     by_old: @by_old + other.by_old,
@@ -61,13 +63,13 @@ fn Totals.plus(self, other: Totals) -> Totals {
   }
 }
 
-pub fn Totals.difference(self) -> Volume { @by_old - @by_book }
+pub fn ComparedTotals.difference(self) -> Volume { @by_old - @by_book }
 
 // Returns none if the book pays nothing for these logs.
-pub fn Totals.difference_percent(self) -> Percent? { percent_of(@difference(), @by_book) }
+pub fn ComparedTotals.difference_percent(self) -> Percent? { percent_of(@difference(), @by_book) }
 
 // Returns none if the old routine pays nothing on exact diameters, apart from logs that it culls.
-pub fn Totals.rounding_percent(self) -> Percent? { percent_of(@rounding, @unrounded) }
+pub fn ComparedTotals.rounding_percent(self) -> Percent? { percent_of(@rounding, @unrounded) }
 
 fn percent_of(part: Volume, whole: Volume) -> Percent? {
   if whole == 0 { return none }
@@ -75,7 +77,7 @@ fn percent_of(part: Volume, whole: Volume) -> Percent? {
     else panic("the ratio fits, short of a million logs that are 20 m thick")
 }
 
-pub data Compared { entry: read Entry, totals: Totals }
+pub data Compared { entry: read Entry, totals: ComparedTotals }
 
 pub fn compare(book: Handbook, entries: [Entry]) -> List<Compared> {
   // Every log is compared once, and its book volume is its own, whatever the old routine says.
@@ -89,7 +91,7 @@ pub fn compare(book: Handbook, entries: [Entry]) -> List<Compared> {
   for at, entry in entries {
     compared.push(Compared {
       entry,
-      totals: Totals.of_log(scale(book, entry.timber), old_scales[at]),
+      totals: ComparedTotals.of_log(scale(book, entry.timber), old_scales[at]),
     })
   }
 
@@ -97,7 +99,7 @@ pub fn compare(book: Handbook, entries: [Entry]) -> List<Compared> {
 }
 
 // Every figure, including each cause, is the sum of the logs' own.
-pub spec fn is_total_of(totals: Totals, compared: [Compared]) -> Bool {
+pub spec fn is_total_of(totals: ComparedTotals, compared: [Compared]) -> Bool {
   totals.logs == compared.sum(log => log.totals.logs)
     and totals.by_book.units == compared.sum(log => log.totals.by_book.units)
     and totals.by_old.units == compared.sum(log => log.totals.by_old.units)
@@ -107,16 +109,19 @@ pub spec fn is_total_of(totals: Totals, compared: [Compared]) -> Bool {
     and totals.defects.units == compared.sum(log => log.totals.defects.units)
 }
 
-pub fn total(compared: [Compared]) -> Totals {
+pub fn total(compared: [Compared]) -> ComparedTotals {
   claim is_total_of(result, compared)
 
-  var totals = Totals {}
+  var totals = ComparedTotals {}
   for log in compared { totals = totals.plus(log.totals) }
   totals
 }
 
 // The groups are in the order that they first appear.
-pub fn totals_by<K: Key + Copy>(compared: [Compared], key: fn(Entry) -> K) -> Map<K, Totals> {
+pub fn totals_by<K: Key + Copy>(
+  compared: [Compared],
+  key: fn(Entry) -> K,
+) -> Map<K, ComparedTotals> {
   // **Each log counts once.** The groups add up to the whole tally.
   claim result.values().sum(group => group.logs) == compared.sum(log => log.totals.logs)
   claim result.values().sum(group => group.by_book) == compared.sum(log => log.totals.by_book)
@@ -128,7 +133,7 @@ pub fn totals_by<K: Key + Copy>(compared: [Compared], key: fn(Entry) -> K) -> Ma
     is_total_of(group, compared.filter(log => key(log.entry) == name))
   }
 
-  var groups = Map<K, Totals>()
+  var groups = Map<K, ComparedTotals>()
   for at, log in compared {
     // Each claim holds for the logs so far. The prover can find some of these, but only slowly.
     invariant groups.values().sum(group => group.logs)
@@ -139,10 +144,10 @@ pub fn totals_by<K: Key + Copy>(compared: [Compared], key: fn(Entry) -> K) -> Ma
       == compared[..at].sum(done => done.totals.by_old)
     invariant every done in compared[..at] { groups.has(key(done.entry)) }
     invariant every name: K {
-      is_running_total(groups.get(name) else Totals {}, compared[..at], key, name)
+      is_running_total(groups.get(name) else ComparedTotals {}, compared[..at], key, name)
     }
 
-    edit group = groups.get_or_insert(key(log.entry), Totals {})
+    edit group = groups.get_or_insert(key(log.entry), ComparedTotals {})
     group = group.plus(log.totals)
   }
 
@@ -157,7 +162,7 @@ pub fn totals_by<K: Key + Copy>(compared: [Compared], key: fn(Entry) -> K) -> Ma
 
 // Like `is_total_of` for the logs whose key is `name`, but with no filter, which suits a loop.
 spec fn is_running_total<K: Key + Copy>(
-  totals: Totals,
+  totals: ComparedTotals,
   done: [Compared],
   key: fn(Entry) -> K,
   name: K,
@@ -178,7 +183,7 @@ spec fn is_running_total<K: Key + Copy>(
 }
 
 proof fn running_total_is_own<K: Key + Copy>(
-  totals: Totals,
+  totals: ComparedTotals,
   compared: [Compared],
   key: fn(Entry) -> K,
   name: K,

@@ -1,7 +1,7 @@
 import ./logs { Defect, Timber }
 import ./samples { book, named }
 
-fn totals_of(take timber: Timber) -> Totals {
+fn totals_of(take timber: Timber) -> ComparedTotals {
   compare(book, [Entry { load: named("A"), tag: named("1"), timber }])[0].totals
 }
 
@@ -38,7 +38,7 @@ test "the old routine misses a shell, and that's put down to Defects" {
 test "a log that both methods reject shows no difference of any kind" {
   rotten = Defect { from: 0, to: 400, shape: :wedge(0, 300) }
   totals = totals_of(Timber { length: 410, butt: 405, top: 205, defects: [rotten] })
-  expect totals == Totals { logs: 1 } and totals.difference_percent() is none
+  expect totals == ComparedTotals { logs: 1 } and totals.difference_percent() is none
 }
 
 type Stout = Int where 100 <= it <= 600
@@ -84,6 +84,6 @@ test "each load's total is that of its own logs" (loaded: List<(Truck, Timber)>)
   groups = totals_by(compare(book, entries), entry => entry.load)
   for truck in Truck.all {
     own = entries.filter(entry => entry.load == named(truck.name))
-    expect (groups.get(named(truck.name)) else Totals {}) == total(compare(book, own))
+    expect (groups.get(named(truck.name)) else ComparedTotals {}) == total(compare(book, own))
   }
 }

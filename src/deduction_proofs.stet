@@ -52,9 +52,10 @@ spec fn split_degrees(defects: [Defect], position: Int, degrees: Int) -> Int {
   split_degrees(defects, position, degrees - 1) + Int(has_split(defects, position, degrees - 1))
 }
 
-spec fn cores_before(section: Section, core: Int, end: Int) -> Int {
+// The parts in one degree of the slices before `end`, out to a diameter.
+spec fn sectors_within_before(section: Section, diameter: Int, end: Int) -> Int {
   if end <= section.from { return 0 }
-  cores_before(section, core, end - 1) + sector_within(section, end - 1, core)
+  sectors_within_before(section, diameter, end - 1) + sector_within(section, end - 1, diameter)
 }
 
 // The parts that the core and the shell take from one degree of a slice, out to a diameter.
@@ -67,9 +68,11 @@ spec fn rot_within(section: Section, damage: Damage, position: Int, diameter: In
 }
 
 spec fn rot_before(section: Section, damage: Damage, end: Int) -> Int {
-  inner = cores_before(section, damage.core, end)
+  inner = sectors_within_before(section, damage.core, end)
   inside = damage.shell else return inner
-  inner + sectors_before(section, end) - cores_before(section, max(inside, damage.core), end)
+  inner
+    + sectors_before(section, end)
+    - sectors_within_before(section, max(inside, damage.core), end)
 }
 
 spec fn damaged_parts(section: Section, damage: Damage, from: Int, to: Int) -> Int {
@@ -98,11 +101,12 @@ proof fn round_sector_grows(section: Section, inner: Int, outer: Int) {
   claim 0 <= round_sector(section, inner) <= round_sector(section, outer)
 }
 
-proof fn core_is_uniform(section: Section, core: Int, from: Int, to: Int) {
+proof fn wood_within_is_uniform(section: Section, diameter: Int, from: Int, to: Int) {
   require section.from <= from < to
 
-  spec uncut = round_sector(section, core)
-  spec parts = cores_before(section, core, to) - cores_before(section, core, from)
+  spec uncut = round_sector(section, diameter)
+  spec parts =
+    sectors_within_before(section, diameter, to) - sectors_within_before(section, diameter, from)
   claim if uncut <= min(sector(section, from), sector(section, to - 1)) {
     parts == (to - from) * uncut
   }
@@ -111,7 +115,7 @@ proof fn core_is_uniform(section: Section, core: Int, from: Int, to: Int) {
     parts == sectors_before(section, to) - sectors_before(section, from)
   }
 
-  if to - 1 > from { core_is_uniform(section, core, from, to - 1) }
+  if to - 1 > from { wood_within_is_uniform(section, diameter, from, to - 1) }
 }
 
 proof fn marks_are_counted(defects: [Defect], position: Int, marks: [Bool], degrees: Int) {

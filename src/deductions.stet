@@ -174,10 +174,10 @@ fn Damage.parts(self, section: Section, from: Centimeters, to: Centimeters) -> i
   claim result == damaged_parts(section, self, from, to)
 
   whole = wood_per_degree(section, from, to)
-  var rotten = core_per_degree(section, @core, from, to)
+  var rotten = wood_within_per_degree(section, @core, from, to)
   if @shell is some(inside) {
-    // A shell takes the wood that a core of its diameter would leave, unless the real core has it.
-    rotten += whole - core_per_degree(section, max(inside, @core), from, to)
+    // A shell takes the wood outside its diameter, apart from any that the core has taken.
+    rotten += whole - wood_within_per_degree(section, max(inside, @core), from, to)
   }
 
   i128(@split) * whole + i128(full_circle - @split) * rotten
@@ -197,18 +197,26 @@ fn wood_per_degree(section: Section, from: Centimeters, to: Centimeters) -> Int 
   )
 }
 
-// If the core meets the bark within the stretch, halving finds the place.
-fn core_per_degree(section: Section, core: Size, from: Centimeters, to: Centimeters) -> Int {
+// The wood inside a cylinder around the pith, such as a core or what a shell leaves. If the
+// cylinder meets the bark within the stretch, halving finds the place.
+fn wood_within_per_degree(
+  section: Section,
+  diameter: Size,
+  from: Centimeters,
+  to: Centimeters,
+) -> Int {
   require section.from <= from < to <= section.to
-  claim result == cores_before(section, core, to) - cores_before(section, core, from)
+  claim result
+    == sectors_within_before(section, diameter, to) - sectors_within_before(section, diameter, from)
 
-  uncut = 2 * section.length() * core * core
+  uncut = 2 * section.length() * diameter * diameter
   first = wood_per_degree(section, from, from + 1)
   last = wood_per_degree(section, to - 1, to)
-  proof core_is_uniform(section, core, from, to)
+  proof wood_within_is_uniform(section, diameter, from, to)
   if uncut <= min(first, last) { return (to - from) * uncut }
   if uncut >= max(first, last) { return wood_per_degree(section, from, to) }
 
   middle = (from + to) / 2
-  core_per_degree(section, core, from, middle) + core_per_degree(section, core, middle, to)
+  wood_within_per_degree(section, diameter, from, middle)
+    + wood_within_per_degree(section, diameter, middle, to)
 }

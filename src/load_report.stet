@@ -1,6 +1,6 @@
 // Compares the two methods' totals for each truckload.
 import unicode
-import ./comparison { Compared, Totals, total, totals_by }
+import ./comparison { Compared, ComparedTotals, total, totals_by }
 import ./figures { signed, signed_percent }
 
 pub fn report(compared: [Compared]) -> Text {
@@ -21,7 +21,7 @@ pub fn report(compared: [Compared]) -> Text {
     """
 }
 
-fn row(label: Str, totals: Totals) -> List<Text> {
+fn row(label: Str, totals: ComparedTotals) -> List<Text> {
   [
     label,
     "{totals.logs}",

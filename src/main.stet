@@ -53,25 +53,26 @@ fn read_tally_by<T: Owned>(file: cli.File, parse: fn(Str) -> T fails BadLine) ->
 
 fn report_for(command: Command) -> Text {
   match command {
-    :measure(book, logs) => tickets.load_tickets(read_handbook(book), read_tally(logs))
-    :explain(book, logs, load, tag) => {
-      entries = read_tally(logs)
+    :measure(book_file, tally_file) =>
+      tickets.load_tickets(read_handbook(book_file), read_tally(tally_file))
+    :explain(book_file, tally_file, load, tag) => {
+      entries = read_tally(tally_file)
       entry = entries.first_where(each => each.load == load and each.tag == tag)
-        else fail BadInput { message: "{logs.text()} has no log {tag} in load {load}" }
-      tickets.log_ticket(read_handbook(book), entry.timber)
+        else fail BadInput { message: "{tally_file.text()} has no log {tag} in load {load}" }
+      tickets.log_ticket(read_handbook(book_file), entry.timber)
     }
-    :compare(book, logs) =>
-      load_report.report(comparison.compare(read_handbook(book), read_tally(logs)))
-    :chart(book, logs, classes) =>
-      chart.draw(comparison.compare(read_handbook(book), read_tally(logs)), classes)
-    :pay(book, logs, prices, layout) => {
-      rules = read_handbook(book)
-      entries = read_tally_by(logs, tally.parse_with_crews)
-      grades = read_rates(prices)
+    :compare(book_file, tally_file) =>
+      load_report.report(comparison.compare(read_handbook(book_file), read_tally(tally_file)))
+    :chart(book_file, tally_file, classes) =>
+      chart.draw(comparison.compare(read_handbook(book_file), read_tally(tally_file)), classes)
+    :pay(book_file, tally_file, rates_file, layout) => {
+      book = read_handbook(book_file)
+      logs = read_tally_by(tally_file, tally.parse_with_crews)
+      rates = read_rates(rates_file)
       if layout.csv {
-        statements.summary_csv(rules, grades, entries)
+        statements.summary_csv(book, rates, logs)
       } else {
-        statements.statements(rules, grades, entries)
+        statements.statements(book, rates, logs)
       }
     }
   }

@@ -5,7 +5,7 @@ import ./grading { Outcome, judge }
 import ./handbook { Handbook }
 import ./logs { Volume }
 import ./names { Name }
-import ./pay { Measured }
+import ./measuring { Measured }
 import ./rates { Price, Rates }
 import ./scaling { scale }
 import ./tally { CrewEntry, Entry }
@@ -17,9 +17,9 @@ pub data Graded { log: read CrewEntry, outcome: Outcome }
 
 // A crew's paid logs of one load and grade are priced together, as one row.
 pub data Lot { load: Name, grade: Size }
-pub data Row { logs: Int = 0, volume: Volume = 0, price: Price }
+pub data StatementRow { logs: Int = 0, volume: Volume = 0, price: Price }
 
-pub data Totals {
+pub data PayTotals {
   paid_logs: Int = 0,
   paid: Volume = 0,
   amount: Cents = 0,
@@ -29,14 +29,14 @@ pub data Totals {
 }
 
 // The unpaid logs are in the tally's order.
-pub data Account { rows: Map<Lot, Row>, unpaid: List<Graded>, totals: Totals }
+pub data Account { rows: Map<Lot, StatementRow>, unpaid: List<Graded>, totals: PayTotals }
 
 // The crews are in the order that they first appear.
-pub data Payroll { accounts: Map<Name, Account>, totals: Totals }
+pub data Payroll { accounts: Map<Name, Account>, totals: PayTotals }
 
 const volume_units_per_m3 = 10_000
 
-pub fn Row.amount(self) -> Cents {
+pub fn StatementRow.amount(self) -> Cents {
   // **Within half a cent,** and a half goes up.
   spec gained = result * 10_000 - @volume.units * @price.units
   claim -5000 <= gained <= 5000 and (gained != -5000 or @volume < 0)
@@ -88,7 +88,7 @@ fn payroll_of(rates: Rates, take logs: List<Graded>) -> Payroll {
   }
 
   for _, account in accounts { amount += account.totals.amount }
-  Payroll { accounts, totals: Totals.of(logs, amount) }
+  Payroll { accounts, totals: PayTotals.of(logs, amount) }
 }
 
 spec fn paid_units(graded: Graded) -> Int {
@@ -99,7 +99,7 @@ spec fn held_units(graded: Graded) -> Int {
   if graded.outcome is :held(_, volume) { volume.units } else { 0 }
 }
 
-spec fn is_total_of(totals: Totals, logs: [Graded]) -> Bool {
+spec fn is_total_of(totals: PayTotals, logs: [Graded]) -> Bool {
   totals.paid_logs == logs.count(graded => graded.outcome is :paid(_, _))
     and totals.held_logs == logs.count(graded => graded.outcome is :held(_, _))
     and totals.rejected_logs == logs.count(graded => graded.outcome is :rejected(_))
@@ -112,7 +112,7 @@ spec fn is_in(graded: Graded, lot: Lot) -> Bool {
 }
 
 // A lot has a row just if it has logs, and the row has just those, at their grade's price.
-spec fn is_row_of(found: Row?, rates: Rates, logs: [Graded], lot: Lot) -> Bool {
+spec fn is_row_of(found: StatementRow?, rates: Rates, logs: [Graded], lot: Lot) -> Bool {
   count = logs.sum(graded => if is_in(graded, lot) { 1 } else { 0 })
   units = logs.sum(graded => if is_in(graded, lot) { paid_units(graded) } else { 0 })
   row = found else return count == 0 and units == 0
@@ -133,22 +133,22 @@ fn account_for(rates: Rates, take own: List<Graded>) -> Account {
   claim is_account_of(result, rates, old own)
 
   rows = rows_for(rates, own)
-  totals = Totals.of(own, rows.values().sum(row => row.amount()))
+  totals = PayTotals.of(own, rows.values().sum(row => row.amount()))
   var unpaid = own
   unpaid.retain(graded => graded.outcome is not :paid(_, _))
   Account { rows, unpaid, totals }
 }
 
-fn rows_for(rates: Rates, logs: [Graded]) -> Map<Lot, Row> {
+fn rows_for(rates: Rates, logs: [Graded]) -> Map<Lot, StatementRow> {
   claim every lot: Lot { is_row_of(result.get(lot), rates, logs, lot) }
 
-  var rows = Map<Lot, Row>()
+  var rows = Map<Lot, StatementRow>()
   for at, graded in logs {
     invariant every lot: Lot { is_row_of(rows.get(lot), rates, logs[..at], lot) }
 
     :paid(grade, volume) = graded.outcome else continue
     lot = Lot { load: graded.log.entry.load, grade }
-    edit row = rows.get_or_insert(lot, Row { price: rates.grades[grade].price })
+    edit row = rows.get_or_insert(lot, StatementRow { price: rates.grades[grade].price })
     row.logs += 1
     row.volume += volume
   }
@@ -156,10 +156,10 @@ fn rows_for(rates: Rates, logs: [Graded]) -> Map<Lot, Row> {
   rows
 }
 
-fn Totals.of(logs: [Graded], amount: Cents) -> Totals {
+fn PayTotals.of(logs: [Graded], amount: Cents) -> PayTotals {
   claim is_total_of(result, logs) and result.amount == amount
 
-  var totals = Totals { amount }
+  var totals = PayTotals { amount }
   for graded in logs {
     match graded.outcome {
       :paid(_, volume) => {

@@ -5,12 +5,12 @@ part of payroll
 pub proof fn adds_up_to_measure(book: Handbook, rates: Rates, logs: [CrewEntry], entries: [Entry]) {
   require identical(entries, logs.map(log => log.entry))
   claim if settle(book, rates, logs) returns payroll
-      and pay.measure(book, entries) returns measured {
+      and measuring.measure(book, entries) returns measured {
     payroll.totals.paid.units + payroll.totals.held.units
       == measured.sum(log => log.scaled.paid.units)
   }
 
-  same_wood_adds_up(grade_all(book, rates, logs), pay.measure(book, entries))
+  same_wood_adds_up(grade_all(book, rates, logs), measuring.measure(book, entries))
 }
 
 proof fn same_wood_adds_up(logs: [Graded], measured: [Measured]) {

@@ -10,7 +10,7 @@ pub data CrewEntry { crew: Name, entry: Entry }
 
 pub data BadLine { line: Int, problem: Text }
 
-data Row {
+data LogCells {
   load: Name,
   log: Name,
   length_cm: Length,
@@ -19,7 +19,7 @@ data Row {
   defects: Text,
 }
 
-Row is csv.Csv
+LogCells is csv.Csv
 
 data CrewCell { crew: Name }
 
@@ -70,7 +70,7 @@ fn read_columns(text: Str, needs_crews: Bool) -> Columns {
 
   claim if succeeds and needs_crews { result.crews.size == result.entries.size }
 
-  var columns = csv.column_names<Row>()
+  var columns = csv.column_names<LogCells>()
   if needs_crews { columns.push("crew") }
   read_rows(tidy(text, columns), needs_crews) catch failure {
     fail match failure {
@@ -164,7 +164,7 @@ fn read_rows(text: Str, needs_crews: Bool) -> Columns {
 
     line = reader.line
     check_no_stray_defect(reader)
-    row = reader.decode<Row>(csv.RecordOptions { trim_cells: true })
+    row = reader.decode<LogCells>(csv.RecordOptions { trim_cells: true })
     seen.add(row.load, row.log, line)
     entries.push(Entry { load: row.load, tag: row.log, timber: row.timber(line) })
     if needs_crews {
@@ -329,7 +329,7 @@ fn first_token(text: Str) -> (Token, Str)? {
 
 fn begins_with_shell(text: Str) -> Bool { unicode.trim(text).lower_ascii().starts_with("shell") }
 
-fn Row.timber(self, line: Int) -> Timber {
+fn LogCells.timber(self, line: Int) -> Timber {
   claim if succeeds {
     result.length == @length_cm and result.butt == @butt_mm and result.top == @top_mm
   }

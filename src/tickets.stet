@@ -4,7 +4,7 @@ import unicode { Align }
 import ./deductions { gross_wood, spoiled_parts }
 import ./handbook { Handbook, Percent }
 import ./logs { Timber, Volume }
-import ./pay { Measured, add_up, by_load, measure }
+import ./measuring { Measured, add_up, by_load, measure }
 import ./scaling { percent_sound, scale, to_volume }
 import ./sections { Section, divide }
 import ./tally { Entry }

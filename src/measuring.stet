@@ -1,4 +1,4 @@
-// Adds up what crews are paid, for each truckload and for the whole tally.
+// The sums that `measure` prints: the volumes of each truckload, and of the whole tally.
 import ./handbook { Handbook }
 import ./logs { Volume }
 import ./names { Name }
