@@ -3,15 +3,10 @@ import ./handbook { Handbook }
 import ./harvests { Harvest }
 import ./logs { Diameter }
 import ./old_routine { OldRoutine }
-import ./samples { book, named }
-import ./tally { Entry }
+import ./samples { book, entry_for }
 
-fn entries_for(timbers: [Timber]) -> List<Entry> {
-  timbers.map(timber => Entry { load: named("A"), tag: named("1"), timber })
-}
-
-fn chart_of(timbers: [Timber], classes: Classes = Classes {}) -> Text {
-  draw(compare(book, entries_for(timbers)), classes)
+fn chart_of(timbers: [Timber], classes: Classes = Classes {}, rules: Handbook = book) -> Text {
+  draw(compare(rules, timbers.map(timber => entry_for(timber))), classes)
 }
 
 fn cylinder(length: Length, diameter: Diameter) -> Timber {
@@ -90,7 +85,7 @@ test "what the chart says of rounding never depends on the handbook or on shells
   expected = rounding_in(chart_of(unburnt, classes))
   expect expected.is_empty() == timbers.is_empty()
   expect rounding_in(chart_of(timbers, classes)) == expected
-  expect rounding_in(draw(compare(other_book, entries_for(timbers)), classes)) == expected
+  expect rounding_in(chart_of(timbers, classes, other_book)) == expected
 }
 
 test "Rounding alone is a share of the unrounded pay for logs that aren't culled" (

@@ -1,17 +1,12 @@
+import ./harvests { Truck }
 import ./logs { Defect, Timber }
-import ./samples { book, named }
+import ./samples { book, cylinder_with, entry_for, named }
 
-fn totals_of(take timber: Timber) -> ComparedTotals {
-  compare(book, [Entry { load: named("A"), tag: named("1"), timber }])[0].totals
-}
+fn totals_of(take timber: Timber) -> ComparedTotals { compare(book, [entry_for(timber)])[0].totals }
 
 fn causes(take timber: Timber) -> (Volume, Volume, Volume) {
   totals = totals_of(timber)
   (totals.rounding, totals.taper, totals.defects)
-}
-
-fn cylinder_with(take defects: List<Defect>) -> Timber {
-  Timber { length: 410, butt: 300, top: 300, defects }
 }
 
 test "the methods agree on a cylinder of whole centimeters with one defect" {
@@ -41,15 +36,15 @@ test "a log that both methods reject shows no difference of any kind" {
   expect totals == ComparedTotals { logs: 1 } and totals.difference_percent() is none
 }
 
-type Stout = Int where 100 <= it <= 600
-type Long = Int where 100 <= it <= 1300
+type SawlogDiameter = Int where 100 <= it <= 600
+type SawlogLength = Int where 100 <= it <= 1300
 
 // The core widens until it has taken the log past the cull, on both of its diameters. These logs
 // are large enough that the old routine pays nothing only for a cull.
 test "Rounding is what rounding does to the old pay, except for a cull" (
-  length: Long,
-  butt: Stout,
-  top: Stout,
+  length: SawlogLength,
+  butt: SawlogDiameter,
+  top: SawlogDiameter,
 ) {
   for diameter in 1..=max(butt, top) {
     rot = Defect { from: 0, to: length, shape: :core(diameter) }
@@ -76,11 +71,8 @@ test "what the book pays doesn't depend on the old routine" (timber: Timber, ans
   expect totals_of(timber).by_book == scale(book, timber).paid
 }
 
-type Truck = red | green | blue
-
 test "each load's total is that of its own logs" (loaded: List<(Truck, Timber)>) {
-  entries =
-    loaded.map(((truck, timber)) => Entry { load: named(truck.name), tag: named("1"), timber })
+  entries = loaded.map(((truck, timber)) => Entry { ..entry_for(timber), load: named(truck.name) })
   groups = totals_by(compare(book, entries), entry => entry.load)
   for truck in Truck.all {
     own = entries.filter(entry => entry.load == named(truck.name))

@@ -12,6 +12,9 @@ pub type Tenths = Int where 0 <= it <= 10  // of a log's length, or of its wider
 pub type FlawShape = core(Tenths) | wedge(Bearing, Angle) | shell(Tenths)
 pub data Flaw { ends: (Tenths, Tenths), shape: FlawShape }
 
+// A log as a tally would have it: of a usual size, with any number of defects. They're placed by
+// tenths, so that they often meet. For logs of any size, scaling.tests has ModelLog, whose defects
+// are few enough for an exact model.
 pub data Felled {
   truck: Truck,
   length: UsualLength,

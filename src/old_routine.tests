@@ -1,12 +1,10 @@
 // These tests call the real C, and pin down the faults that the comparison is meant to show.
 import ./logs { Defect }
+import ./samples { cylinder_with }
 
 fn scale(timber: Timber) -> OldScale { OldRoutine.scale([timber])[0] }
 
-// Four meters after trim, at 30 cm, are 0.2827 cubic meters.
-fn paid_with(take defects: List<Defect>) -> Volume {
-  scale(Timber { length: 410, butt: 300, top: 300, defects }).paid
-}
+fn paid_with(take defects: List<Defect>) -> Volume { scale(cylinder_with(defects)).paid }
 
 test "a log is a cylinder at its mean diameter" {
   expect scale(Timber { length: 419, butt: 340, top: 260 }) == OldScale {

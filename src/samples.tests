@@ -1,9 +1,21 @@
 // Values that several modules' tests share.
 import ./handbook { Handbook }
+import ./logs { Defect, Timber }
 import ./names { Name }
 import ./rates { Grade, Rates }
+import ./tally { Entry }
 
 pub fn named(typed: Str) -> Name { Name.read(typed) else panic("a test's names aren't blank") }
+
+// For tests in which a log's names don't matter.
+pub fn entry_for(take timber: Timber) -> Entry {
+  Entry { load: named("A"), tag: named("1"), timber }
+}
+
+// Four meters after trim, at 30 cm, are 0.2827 cubic meters.
+pub fn cylinder_with(take defects: List<Defect>) -> Timber {
+  Timber { length: 410, butt: 300, top: 300, defects }
+}
 
 pub const handbook_json: Str = embed "../examples/handbook.json"
 

@@ -1,12 +1,10 @@
 import math { pi }
 import ./handbook { Threshold }
 import ./logs { Angle, Centimeters, Defect, Diameter, Length, Shape }
-import ./samples { book }
+import ./samples { book, cylinder_with }
 import ./sections { Section }
 
-fn scale_with(take defects: List<Defect>) -> Scale {
-  scale(book, Timber { length: 410, butt: 300, top: 300, defects })
-}
+fn scale_with(take defects: List<Defect>) -> Scale { scale(book, cylinder_with(defects)) }
 
 const half = Defect { from: 0, to: 400, shape: :wedge(0, 180) }
 
@@ -85,13 +83,15 @@ fn sound_area(timber: Timber, section: Section, position: Int) -> F64 {
   area
 }
 
-// These keep the log short and its defects crowded, so that they often overlap.
+// This keeps a short log's defects crowded, so that they often overlap.
 type Near = Int where 0 <= it <= 20
-type Stout = Int where 500 <= it <= 3000
+
+// A centimeter of a log this wide shows in the last place of its volume.
+type WideDiameter = Int where 500 <= it <= 3000
 
 test "sound volume matches a plain model" (
-  butt: Stout,
-  top: Stout,
+  butt: WideDiameter,
+  top: WideDiameter,
   flaws: List<(Near, Near, Shape)>,
 ) {
   defects = flaws.map(((from, extra, shape)) => Defect { from, to: from + extra + 1, shape })
@@ -108,9 +108,10 @@ test "sound volume matches a plain model" (
   expect (F64(scale(rules, timber).sound) - expected).abs() < 0.000_050_01
 }
 
-// A log of any size, with one core, one wedge and perhaps a shell. Their sizes wrap around, so that
-// they fit it.
-data Flawed {
+// A log for the exact model below, which can only work out one core, one wedge and perhaps a shell.
+// Unlike a Felled in harvests.tests, it can be of any size, and its defects can end at any
+// centimeter. Their figures wrap around, so that they fit it.
+data ModelLog {
   length: Length,
   butt: Diameter,
   top: Diameter,
@@ -122,29 +123,29 @@ data Flawed {
   shell_mm: Diameter,
 }
 
-fn Flawed.core_diameter(self) -> Diameter { @core_mm % max(@butt, @top) + 1 }
+fn ModelLog.core_diameter(self) -> Diameter { @core_mm % max(@butt, @top) + 1 }
 
-fn Flawed.defect(self, ends: (Centimeters, Centimeters), shape: Shape) -> Defect {
+fn ModelLog.defect(self, ends: (Centimeters, Centimeters), shape: Shape) -> Defect {
   (first, second) = (ends.0 % @length, ends.1 % @length)
   Defect { from: min(first, second), to: max(first, second) + 1, shape }
 }
 
-fn Flawed.core(self) -> Defect { @defect(@core_ends, :core(@core_diameter())) }
+fn ModelLog.core(self) -> Defect { @defect(@core_ends, :core(@core_diameter())) }
 
-fn Flawed.wedge(self) -> Defect { @defect(@wedge_ends, :wedge(0, @wedge_degrees)) }
+fn ModelLog.wedge(self) -> Defect { @defect(@wedge_ends, :wedge(0, @wedge_degrees)) }
 
-fn Flawed.shell_diameter(self) -> Diameter { @shell_mm % max(@butt, @top) + 1 }
+fn ModelLog.shell_diameter(self) -> Diameter { @shell_mm % max(@butt, @top) + 1 }
 
-fn Flawed.shell(self) -> Defect? { @defect(try @shell_ends, :shell(@shell_diameter())) }
+fn ModelLog.shell(self) -> Defect? { @defect(try @shell_ends, :shell(@shell_diameter())) }
 
-fn Flawed.timber(self) -> Timber {
+fn ModelLog.timber(self) -> Timber {
   var defects: List<Defect> = [@core(), @wedge()]
   if @shell() is some(shell) { defects.push(shell) }
   Timber { length: @length, butt: @butt, top: @top, defects }
 }
 
 // An exact model, which adds up each centimeter's sound and whole areas as fractions.
-fn Flawed.exact_share(self, rules: Handbook) -> Percent? {
+fn ModelLog.exact_share(self, rules: Handbook) -> Percent? {
   core = @core()
   wedge = @wedge()
   var by_denominator = Map<Int, (i128, i128)>()
@@ -173,7 +174,7 @@ fn Flawed.exact_share(self, rules: Handbook) -> Percent? {
   if whole == 0 { none } else { Percent.units(Int(sound * 10_000 / whole)) }
 }
 
-test "the exact sound share decides, for any log and handbook" (other: Handbook, log: Flawed) {
+test "the exact sound share decides, for any log and handbook" (other: Handbook, log: ModelLog) {
   for rules in [book, other, Handbook { ..book, max_section_cm: max(other.max_section_cm, 10) }] {
     share = log.exact_share(rules)
     expect scale(rules, log.timber()).sound_percent == share
@@ -188,18 +189,18 @@ test "the exact sound share decides, for any log and handbook" (other: Handbook,
 
 test "adding a shell leaves the gross volume, and never raises the pay" (
   other: Handbook,
-  log: Flawed,
+  log: ModelLog,
 ) {
   for rules in [book, other] {
-    before = scale(rules, Flawed { ..log, shell_ends: none }.timber())
+    before = scale(rules, ModelLog { ..log, shell_ends: none }.timber())
     after = scale(rules, log.timber())
     expect after.gross == before.gross and after.paid <= before.paid
   }
 }
 
 test "a log is paid if only its thin half is split, and rejected if its thick half is" (
-  thin: Stout,
-  taper: Stout,
+  thin: WideDiameter,
+  taper: WideDiameter,
 ) {
   for (butt, top) in [(thin + taper, thin), (thin, thin + taper)] {
     for from in [0, 150] {

@@ -2,10 +2,9 @@
 import ./harvests { CrewHarvest, crew_entries_of }
 import ./logs { Timber, Volume }
 import ./rates { Grade, Money, Price }
-import ./samples { book, named }
+import ./samples { book, entry_for, named }
 import ./scaling { scale }
 import ./sections { divide }
-import ./tally { Entry }
 
 test "money has two places, however small or large it is" {
   expect [0, 5, 1250].map(cents => money(cents)) == ["0.00", "0.05", "12.50"]
@@ -120,7 +119,7 @@ test "a crew's CSV row has the totals of its statement" (harvest: CrewHarvest, p
 
 test "a crew's name reads back from the CSV" {
   name = each("Ng, Li", `The "A" team`, "-7", "007", "Müller; Sohn")
-  entry = Entry { load: named("A"), tag: named("1"), timber: Timber { length: 9, butt: 9, top: 9 } }
+  entry = entry_for(Timber { length: 9, butt: 9, top: 9 })
   text = summary_csv(book, rates_at([1, 1, 1]), [CrewEntry { crew: named(name), entry }])
   expect csv.rows(text, ',')[1] == [name, "0", "0.0000", "0.00", "0", "0.0000", "1"]
 }
