@@ -1,13 +1,7 @@
 import unicode
 import ./harvests { Felled, Harvest, csv_of, defect_text, entries_of }
 import ./samples { named }
-
-const header = "load,log,length_cm,butt_mm,top_mm,defects\n"
-
-fn problem_in(text: Str) -> Text {
-  _ = parse(text) catch e { return "{e.line}: {e.problem}" }
-  "none"
-}
+import ./tally/helpers { crew_header, header, joined_rows, noted_header, problem_in }
 
 fn defects_in(cell: Str) -> List<Defect> {
   parse("{header}A,1,410,300,260,{cell}")[0].timber.defects
@@ -208,17 +202,20 @@ test "names look alike after they're tidied, and in any script" {
     == "4: load {named(other)} looks like load {one} on line 2"
 }
 
-const noted_header = "load,log,length_cm,butt_mm,top_mm,defects,notes\n"
-
-const stray_quote = "a cell has both a line break and a comma: write out any ditto marks, "
-  + "or take the commas or the line breaks out of that cell"
-
-test "ditto marks can't hide a log" {
-  notes = "A,1,410,300,260,,wet\nA,2,410,300,260,,\"\nA,3,410,300,260,,\"\n"
-  expect problem_in("{noted_header}{notes}") == "3: {stray_quote}"
-
-  loads = "A,1,410,300,260,\n\",2,410,300,260,\n\",3,410,300,260,\n"
-  expect problem_in("{header}{loads}") == "3: {stray_quote}"
+test "ditto marks are refused at their first row, and a note with only commas or lines isn't" {
+  (rows, is_refused) = each(
+    ("A,2,410,300,260,,\"\nA,3,410,300,260,,\"", true),
+    ("\",2,410,300,260,,\n\",3,410,300,260,,", true),
+    ("A,2,410,300,260,,\"wet, bent,\nburnt, old\n\nsee Ann\"", true),
+    ("A,2,410,300,260,,\"wet, bent, burnt, old, see Ann, or Li, or Jo\"", false),
+    ("A,2,410,300,260,,\"wet\nburnt\n\nsee Ann\"", false),
+  )
+  text = "{noted_header}A,1,410,300,260,,wet\n{rows}\nA,4,410,300,260,,\n"
+  if is_refused {
+    expect problem_in(text) == "3: {joined_rows}"
+  } else {
+    expect parse(text).size == 3
+  }
 }
 
 test "wherever two quotes are typed, a tally is refused or has every log" {
@@ -302,26 +299,10 @@ test "a heading or a cell may have line breaks or commas, but not both" (pieces:
     ("{noted_header}A,1,410,300,260,\"\n\",\"wet, bent\"\nA,2,410,300,260,\"\n\",{cell}", 4),
   )
   if pieces.has(:comma) and pieces.any(piece => piece.breaks_line) {
-    expect problem_in(text) == "{line}: {stray_quote}"
+    expect problem_in(text) == "{line}: {joined_rows}"
   } else {
     expect problem_in(text) == "none"
   }
-}
-
-test "a note may have commas or several lines, but not both" {
-  (note, problem) = each(
-    ("wet, bent, burnt, old, see Ann, or Li, or Jo", "none"),
-    ("wet\nburnt\n\nsee Ann", "none"),
-    ("wet, bent,\nburnt, old\n\nsee Ann", "2: {stray_quote}"),
-  )
-  text = "{noted_header}A,1,410,300,260,,\"{note}\"\nA,2,410,300,260,,\n"
-  expect problem_in(text) == problem
-  if problem == "none" { expect parse(text).size == 2 }
-}
-
-test "a heading may be wrapped over two lines" {
-  heading = "{header.trim()},\"Felling\ndate\",species,block,driver,truck,note"
-  expect problem_in("{heading}\nA,1,410,300,300,,2027-01-08,pine,B4,Ann,7,") == "none"
 }
 
 test "a defect that follows a comma isn't lost in the next column" {
@@ -401,41 +382,60 @@ test "a cell is taken for a defect just when it has a kind before a digit, and a
   }
 }
 
-test "a stray defect is noticed even if it's badly written" {
+// The columns of `tally_with` that may hold any text. The first has no heading.
+table TextColumn | at: Size {
+  unnamed        | 0
+  crew           | 1
+  load           | 2
+  log            | 3
+  notes          | 8
+}
+
+fn tally_with(column: TextColumn, cell: Str) -> Text {
+  var cells = "0,West,A,1,410,300,260,,".split(',').map(usual => "{usual}")
+  cells[column.at] = cell
+  ",crew,{noted_header}{cells.join(",")}"
+}
+
+test "a misplaced defect is noticed even if it's badly written" {
   cell = each(
+    "shell 0-200cm 240mm",
+    "Shell 0-400cm 240mm",
     "Wedge 0-400cm 0-300deg",
     "core 0 - 100 cm",
+    "Shell 0 - 200 CM",
+    "shell 0-200 240mm",
     "\u{a0}core 0-100mm",
-    "Shell 0-400cm 240mm",
     "no wedge 0-10cm here",
     "\"burnt\nshell 0-400cm 150mm\"",
     "core1cm",
   )
-  expect problem_in("{noted_header}A,1,410,300,260,,{cell}").ends_with(DefectProblem.stray.message)
+  expect problem_in(tally_with(each(TextColumn.all), cell)).ends_with(DefectProblem.stray.message)
 }
 
-test "other columns are ignored, even if they're unnamed or speak of defects" {
-  note = each(
-    "core sample taken",
+test "a name or a note may speak of defects, if it lacks a kind's digit or a unit" {
+  cell = each(
     "wedge",
+    "shell",
+    "core sample taken",
+    "score 20 cm from the butt",
     "core 2 of 3",
+    "Shell 2 of 3",
     "\u{a0}core 0-100",
     "core 0-100 50",
-    "score 20 cm from the butt",
     "shell 0-100",
-    "shell",
-    "Shell 2 of 3",
+    "Shell 24-7 station",
+    "Shell 1-2 MMC",
+    "SHELL 4-1 Hammer",
+    "Shell 12-3",
+    "shell 1-A",
+    "Core 12-3",
+    "Core 2-North",
   )
-  expect parse(",{noted_header}0,A,1,410,300,260,,{note}") == parse("{header}A,1,410,300,260,")
-}
-
-test "a name or a note with no unit isn't taken for a defect" {
-  row = each(
-    "West,A,1,410,300,300,,Shell 24-7 station",
-    "West,Shell 1-2 MMC,1,410,300,300,,",
-    "Core 2-North,A,1,410,300,300,,",
-  )
-  expect problem_in("crew,{noted_header}{row}") == "none"
+  column = each(TextColumn.all)
+  (load, tag) = (if column is :load { cell } else { "A" }, if column is :log { cell } else { "1" })
+  expect parse(tally_with(column, cell)) == parse("{header}{load},{tag},410,300,260,")
+  expect problem_in(tally_with(column, cell), with_crews: true) == "none"
 }
 
 test "a blank row is skipped, whatever its number of cells" {
@@ -474,30 +474,6 @@ test "a damaged tally is read or refused, without a panic" (position: u8, new_ch
   _ = problem_in(bytes.utf8_lossy())
 }
 
-const crew_header = "crew,load,log,length_cm,butt_mm,top_mm,defects\n"
-
-fn crew_problem_in(text: Str) -> Text {
-  _ = parse_with_crews(text) catch e { return "{e.line}: {e.problem}" }
-  "none"
-}
-
-fn tally_with_name(column: Int, name: Str) -> Text {
-  var cells = ["West", "A", "1"].map(cell => "{cell}")
-  cells[column] = name
-  "{crew_header}{cells.join(",")},410,300,260,"
-}
-
-test "a crew, a load or a log may have a name that begins as a defect does" {
-  text =
-    tally_with_name(each(0..3), each("Shell 12-3", "shell 1-A", "SHELL 4-1 Hammer", "Core 12-3"))
-  expect problem_in(text) == "none" and crew_problem_in(text) == "none"
-}
-
-test "a shell with a unit isn't taken for a name" {
-  name = each("shell 0-200cm 240mm", "Shell 0 - 200 CM", "shell 0-200 240mm")
-  expect problem_in(tally_with_name(each(0..3), name)).ends_with(DefectProblem.stray.message)
-}
-
 test "each log keeps its own crew, however that was typed" (harvest: Harvest, disguise: Disguise) {
   entries = entries_of(harvest)
   is_wrapped = disguise.cell(" ").find_in(line_ends) is not none  // Then it can't have a comma.
@@ -524,7 +500,7 @@ test "a missing, blank or look-alike crew matters only when crews are needed" {
       "4: crew gang 07 looks like crew Gang 7 on line 2",
     ),
   )
-  expect crew_problem_in(text) == problem
+  expect problem_in(text, with_crews: true) == problem
   expect problem_in(text) == "none"
 }
 
@@ -532,7 +508,10 @@ test "crews are refused just when they look alike" (first: Spelling, second: Spe
   for stem in stems {
     for other_stem in stems {
       (one, other) = (first.of(stem), second.of(other_stem))
-      expect crew_problem_in("{crew_header}{one},A,1,410,300,260,\n{other},B,1,410,300,260,")
+      expect problem_in(
+        "{crew_header}{one},A,1,410,300,260,\n{other},B,1,410,300,260,",
+        with_crews: true,
+      )
         == if stem == other_stem and one != other {
           "3: crew {other} looks like crew {one} on line 2"
         } else {
@@ -554,7 +533,7 @@ test "every other rule of the tally holds when crews are read, and across crews"
   )
   text = "{crew_header}West,T1,7,410,300,260,\n{rows}"
   expect problem_in(text).starts_with("3: ")
-  expect crew_problem_in(text) == problem_in(text)
+  expect problem_in(text, with_crews: true) == problem_in(text)
 }
 
 test "a row's faults are reported in one order, with its crew's last" {
@@ -568,7 +547,7 @@ test "a row's faults are reported in one order, with its crew's last" {
     ("west,T1,8,410,300,260,,", "crew west looks like"),
   )
   text = "crew,{noted_header}West,T1,7,410,300,260,,\n{row}\nWest,T1,9,0,300,260,,"
-  expect crew_problem_in(text).starts_with("3: {problem}")
+  expect problem_in(text, with_crews: true).starts_with("3: {problem}")
 }
 
 type Unread = note | capital | unnamed | padded | wrapped | with_comma
@@ -607,7 +586,7 @@ test "a repeated heading refuses the tally just when it's read" (place: u8) {
     for heading in ["{column}", " {column}\t", "\"{column}\n\""] {
       text = tally_with_columns([(place, heading)])
       problem = "2: there's more than one column named {column}"
-      expect crew_problem_in(text) == problem
+      expect problem_in(text, with_crews: true) == problem
       expect problem_in(text) == if column == "crew" { "none" } else { problem }
     }
   }

@@ -5,6 +5,7 @@ import /src/main {
   tally_of,
 }
 import /src/samples { handbook_json, tally_csv }
+import /src/tally/helpers { joined_rows }
 
 with scenarios
 
@@ -120,9 +121,6 @@ test "a shell in the middle of a note refuses the tally" {
     "tally.csv, line 2: the defect `burnt, shell 0–400cm 150mm` belongs in the defects column, with `;` between defects"
   )
 }
-
-const joined_rows = "a cell has both a line break and a comma: write out any ditto marks, "
-  + "or take the commas or the line breaks out of that cell"
 
 test "ditto marks don't hide a log when one of their rows lacks a comma" {
   tally = """
