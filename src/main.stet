@@ -11,7 +11,8 @@ import ./load_report
 import ./names { Name }
 import ./rates { Rates }
 import ./statements
-import ./tally { BadLine, Entry }
+import ./tally { Entry }
+import ./tally/bad_line { BadLine }
 import ./tickets
 
 // Measures logs by a handbook.

@@ -1,14 +1,14 @@
 // Reads a tally: a CSV file with a row for each log.
 import csv
 import unicode
-import ./logs { Angle, Bearing, Centimeters, Defect, Diameter, Length, Shape, Timber, full_circle }
+import ./logs { Diameter, Length, Timber }
 import ./names { Name }
+import ./tally/bad_line { BadLine }
+import ./tally/defect_cell { Kind, are_written_as, bad_defect, fits_in, parse_defects }
 
 pub data Entry { load: Name, tag: Name, timber: Timber }
 
 pub data CrewEntry { crew: Name, entry: Entry }
-
-pub data BadLine { line: Int, problem: Text }
 
 data LogCells {
   load: Name,
@@ -27,20 +27,6 @@ CrewCell is csv.Csv
 
 // There's a crew for each entry if crews were asked for, and otherwise there are none.
 data Columns { entries: List<Entry>, crews: List<Name> }
-
-table DefectProblem | message: Str {
-  unreadable        | "should look like `core 0-150cm 80mm` or `wedge 0-150cm 350-20deg`"
-  unreadable_shell  | "should look like `shell 0-150cm 240mm`"
-  backward          | "has to begin before it ends"
-  stray             | "belongs in the defects column, with `;` between defects"
-  too_long          | "runs past the end of the log"
-  bad_diameter      | "has to be at least 1 mm wide, and no wider than the log"
-  bad_wedge         | "needs two different bearings from 0 to 360, or 0-360 for a full circle"
-}
-
-fn bad_defect(line: Int, written: Str, problem: DefectProblem) -> BadLine {
-  BadLine { line, problem: "the defect `{written.trim()}` {problem.message}" }
-}
 
 // Ignores any crew column.
 pub fn parse(text: Str) -> List<Entry> {
@@ -276,12 +262,10 @@ fn could_join_two_logs(cells: [Text], at: Size) -> Bool {
 fn check_no_stray_defect(reader: csv.Reader) {
   for at, cell in reader.row {
     if reader.names[at] != "defects" and looks_like_defect(cell) {
-      fail bad_defect(reader.line, cell, :stray)
+      fail bad_defect(reader.line, cell, "belongs in the defects column, with `;` between defects")
     }
   }
 }
-
-const kinds: List<Text> = ["core", "wedge", "shell"]
 
 // Looks for a kind before a digit and a unit after one, anywhere, so that a badly written defect
 // counts too.
@@ -289,7 +273,7 @@ fn looks_like_defect(cell: Str) -> Bool {
   // These two tests save reading most cells word by word.
   if cell.size < "core1cm".size { return false }
   text = cell.lower_ascii()
-  if not kinds.any(kind => text.contains(kind)) { return false }
+  if not Kind.all.any(kind => text.contains(kind.name)) { return false }
 
   var has_kind = false, has_unit = false, previous = Token.other, rest = text[..]
   while first_token(rest) is some((token, after)) {
@@ -316,7 +300,7 @@ fn first_token(text: Str) -> (Token, Str)? {
   var end = size
   while text.decode_char(end) is some((char, width)) and unicode.is_letter(char) { end += width }
   word = text[..end]
-  token: Token = if kinds.has(word) {
+  token: Token = if Kind.from_name(word) is not none {
     :kind
   } else if word is "cm" | "mm" | "deg" {
     :unit
@@ -327,103 +311,18 @@ fn first_token(text: Str) -> (Token, Str)? {
   (token, text[end..])
 }
 
-fn begins_with_shell(text: Str) -> Bool { unicode.trim(text).lower_ascii().starts_with("shell") }
-
 fn LogCells.timber(self, line: Int) -> Timber {
   claim if succeeds {
     result.length == @length_cm and result.butt == @butt_mm and result.top == @top_mm
   }
 
   // No defect is dropped, since the wood that it spoils would be paid for, and each keeps its kind.
-  spec listed = @defects.split(';').list().filter(written => not written.is_blank())
-  claim if succeeds {
-    result.defects.size == listed.size
-      and every at, defect in result.defects { is_written_shape(defect.shape, listed[at]) }
-  }
-
+  claim if succeeds { are_written_as(result.defects, @defects.split(';').list()) }
   claim if succeeds {
     every defect in result.defects { fits_in(result, defect) }
   }
 
   var timber = Timber { length: @length_cm, butt: @butt_mm, top: @top_mm }
-  for written in @defects.split(';') {
-    if written.is_blank() { continue }
-    defect = parse_defect(written, timber) catch e {
-      is_bad_shell = e is :unreadable and begins_with_shell(written)
-      fail bad_defect(line, written, if is_bad_shell { :unreadable_shell } else { e })
-    }
-
-    timber.defects.push(defect)
-  }
-
+  timber.defects = parse_defects(@defects, timber, line)
   timber
-}
-
-spec fn fits_in(timber: Timber, defect: Defect) -> Bool {
-  defect.to <= timber.length and match defect.shape {
-    :core(diameter) | :shell(diameter) => can_hold(timber, diameter)
-    :wedge(_, _) => true
-  }
-}
-
-// Either end may be the wider one.
-spec fn can_hold(timber: Timber, diameter: Int) -> Bool {
-  diameter >= 1 and (diameter <= timber.butt or diameter <= timber.top)
-}
-
-// The first word gives the kind, and the last gives a core's or a shell's diameter.
-spec fn is_written_shape(shape: Shape, written: Str) -> Bool {
-  [kind, _, size] = written.words().list() else return false
-  millimeters = size.strip_suffix("mm")?.to_u64()
-  match shape {
-    :core(diameter) => kind == "core" and millimeters == u64(diameter)
-    :wedge(_, _) => kind == "wedge"
-    :shell(diameter) => kind == "shell" and millimeters == u64(diameter)
-  }
-}
-
-fn parse_defect(text: Str, timber: Timber) -> Defect {
-  // **A core is read as a core,** a shell as a shell and a wedge as a wedge.
-  claim if succeeds { is_written_shape(result.shape, text) }
-
-  [kind, extent, size] = text.words().list() else fail DefectProblem.unreadable
-  shape = match kind {
-    "core" => Shape.core(parse_diameter(size, timber))
-    "wedge" => parse_wedge(size)
-    "shell" => Shape.shell(parse_diameter(size, timber))
-    else => fail DefectProblem.unreadable
-  }
-
-  (from, to) = parse_range(extent, "cm") else fail DefectProblem.unreadable
-  if from >= to { fail DefectProblem.backward }
-  if to > timber.length { fail DefectProblem.too_long }
-  Defect { from: Centimeters(from), to: Centimeters(to), shape }
-}
-
-fn parse_diameter(size: Str, timber: Timber) -> Diameter {
-  // A core's or a shell's diameter that can be read is refused only if the log can't hold it.
-  claim if size.strip_suffix("mm")?.to_u64() is some(written) and can_hold(timber, written) {
-    succeeds and result == written
-  } else {
-    fails
-  }
-
-  digits = size.strip_suffix("mm") else fail DefectProblem.unreadable
-  diameter = digits.to_u64() else fail DefectProblem.unreadable
-  if diameter < 1 or diameter > max(timber.butt, timber.top) { fail DefectProblem.bad_diameter }
-  Diameter(diameter)
-}
-
-// A wedge runs clockwise from its first bearing to its second, so 350-20 is 30 degrees wide.
-fn parse_wedge(size: Str) -> Shape {
-  (start, end) = parse_range(size, "deg") else fail DefectProblem.unreadable
-  if start > full_circle or end > full_circle { fail DefectProblem.bad_wedge }
-  degrees = if start <= end { end - start } else { end + full_circle - start }
-  width = Angle.of(degrees) else fail DefectProblem.bad_wedge
-  :wedge(Bearing(start % full_circle), width)
-}
-
-fn parse_range(text: Str, unit: Str) -> (u64, u64)? {
-  (first, second) = (try text.strip_suffix(unit)).cut('-')
-  (try first.to_u64(), try (try second).to_u64())
 }

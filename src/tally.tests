@@ -3,10 +3,6 @@ import ./harvests { Felled, Harvest, csv_of, defect_text, entries_of }
 import ./samples { named }
 import ./tally/helpers { crew_header, header, joined_rows, noted_header, problem_in }
 
-fn defects_in(cell: Str) -> List<Defect> {
-  parse("{header}A,1,410,300,260,{cell}")[0].timber.defects
-}
-
 test "a tally is read as a spreadsheet or a person would write it" {
   text = "\u{feff}log, load,crew,length_cm,top_mm,butt_mm,defects\r\n7, T 1 ,Ann,410,260,300,\r\n,,,,,,\r\n"
   expect parse(text) == [
@@ -19,63 +15,9 @@ test "a tally is read as a spreadsheet or a person would write it" {
   expect parse(header).is_empty()
 }
 
-test "defects are read with their places" {
-  expect defects_in("core 0-410cm 300mm;  wedge 20-90cm 350-20deg;") == [
-    Defect { from: 0, to: 410, shape: :core(300) },
-    Defect { from: 20, to: 90, shape: :wedge(350, 30) },
-  ]
-  expect defects_in("wedge 0-1cm 0-360deg")[0].shape == :wedge(0, 360)
-  expect defects_in("wedge 0-1cm 360-10deg")[0].shape == :wedge(0, 10)
-  expect defects_in("wedge 0-1cm 350-0deg")[0].shape == :wedge(350, 10)
-}
-
-test "a core may be as wide as the wider end, whichever that is" {
-  row = "{header}A,1,410,{each("300,260", "260,300", "300,300")}"
-  expect parse("{row},core 0-10cm 300mm")[0].timber.defects[0].shape == :core(300)
-  expect problem_in("{row},core 0-10cm 301mm").ends_with(DefectProblem.bad_diameter.message)
-}
-
-test "a shell is read as a core is, with the same limits" {
-  expect defects_in("shell 20-410cm 240mm") == [Defect { from: 20, to: 410, shape: :shell(240) }]
-
-  row = "{header}A,1,410,{each("300,260", "260,300")}"
-  place = each("0-410cm", "0-411cm", "10-10cm", "-5-10cm", "0-10")
-  size = each("0mm", "1mm", "300mm", "301mm", "24cm", "0-90deg", "")
-  for_core = problem_in("{row},core {place} {size}")
-    .replace(DefectProblem.unreadable.message, DefectProblem.unreadable_shell.message)
-  expect problem_in("{row},shell {place} {size}") == for_core.replace("`core", "`shell")
-}
-
-test "every defect of a log is kept, and checked, however many there are" {
-  defects = List.filled_by(400, at => Defect { from: at, to: at + 1, shape: :core(80) })
-  cell = defects.map(defect => "core {defect.from}-{defect.to}cm 80mm").join(each(";", "; ;"))
-  expect defects_in(cell) == defects
-  expect defects_in("{cell};knot") fails BadLine { line: 2, .. }
-}
-
 test "a tally reads back as it was written" (harvest: Harvest) {
   entries = entries_of(harvest)
   expect parse(csv_of(entries)) == entries
-}
-
-test "a defect that can't be on the log is refused" {
-  (cell, problem) = each(
-    ("knot 0-10cm 5mm", DefectProblem.unreadable),
-    ("core 0-10 5", DefectProblem.unreadable),
-    ("core 0-10cm 5cm", DefectProblem.unreadable),
-    ("core -5-10cm 5mm", DefectProblem.unreadable),
-    ("core 0-10cm 5mm core 0-10cm 5mm", DefectProblem.unreadable),
-    ("core 10-10cm 5mm", DefectProblem.backward),
-    ("core 0-411cm 5mm", DefectProblem.too_long),
-    ("core 0-18446744073709551615cm 5mm", DefectProblem.too_long),
-    ("core 0-10cm 0mm", DefectProblem.bad_diameter),
-    ("core 0-10cm 301mm", DefectProblem.bad_diameter),
-    ("Shell 0-10cm 5mm", DefectProblem.unreadable_shell),
-    ("wedge 0-10cm 20-20deg", DefectProblem.bad_wedge),
-    ("wedge 0-10cm 360-0deg", DefectProblem.bad_wedge),
-    ("wedge 0-10cm 20-361deg", DefectProblem.bad_wedge),
-  )
-  expect problem_in("{header}A,1,410,300,260,{cell}") == "2: the defect `{cell}` {problem.message}"
 }
 
 test "a bad row is reported with its line" {
@@ -305,10 +247,12 @@ test "a heading or a cell may have line breaks or commas, but not both" (pieces:
   }
 }
 
+const misplaced = "belongs in the defects column, with `;` between defects"
+
 test "a defect that follows a comma isn't lost in the next column" {
   heading = "{header.trim()},{each("", "notes")}"
   expect problem_in("{heading}\nA,1,410,300,260,core 0-100cm 50mm, wedge 0-400cm 0-300deg")
-    == "2: the defect `wedge 0-400cm 0-300deg` belongs in the defects column, with `;` between defects"
+    == "2: the defect `wedge 0-400cm 0-300deg` {misplaced}"
 }
 
 test "whichever cell a defect is in, it's deducted or the tally is refused" (log: Felled) {
@@ -373,11 +317,7 @@ test "a cell is taken for a defect just when it has a kind before a digit, and a
     for (unit, is_unit) in unit_phrases {
       cell = if is_kind_first { "{kind}; {unit}" } else { "{unit}; {kind}" }
       expect problem_in("{noted_header}A,1,410,300,260,,\"{cell}\"")
-        == if is_kind and is_unit {
-          "2: the defect `{cell}` {DefectProblem.stray.message}"
-        } else {
-          "none"
-        }
+        == if is_kind and is_unit { "2: the defect `{cell}` {misplaced}" } else { "none" }
     }
   }
 }
@@ -410,7 +350,7 @@ test "a misplaced defect is noticed even if it's badly written" {
     "\"burnt\nshell 0-400cm 150mm\"",
     "core1cm",
   )
-  expect problem_in(tally_with(each(TextColumn.all), cell)).ends_with(DefectProblem.stray.message)
+  expect problem_in(tally_with(each(TextColumn.all), cell)).ends_with(misplaced)
 }
 
 test "a name or a note may speak of defects, if it lacks a kind's digit or a unit" {

@@ -1,5 +1,5 @@
 // What the tests of reading a tally share.
-import /src/tally { BadLine, parse, parse_with_crews }
+import /src/tally { parse, parse_with_crews }
 
 pub const header = "load,log,length_cm,butt_mm,top_mm,defects\n"
 pub const noted_header = "load,log,length_cm,butt_mm,top_mm,defects,notes\n"
