@@ -1,10 +1,10 @@
 // Reads a tally: a CSV file with a row for each log.
 import csv
-import unicode
 import ./logs { Diameter, Length, Timber }
 import ./names { Name }
 import ./tally/bad_line { BadLine }
-import ./tally/defect_cell { Kind, are_written_as, bad_defect, fits_in, parse_defects }
+import ./tally/defect_cell { are_written_as, fits_in, parse_defects }
+import ./tally/misplaced_defects { check_no_misplaced_defect }
 
 pub data Entry { load: Name, tag: Name, timber: Timber }
 
@@ -149,7 +149,7 @@ fn read_rows(text: Str, needs_crews: Bool) -> Columns {
     invariant every crew in crews { seen_crews.has(crew) }
 
     line = reader.line
-    check_no_stray_defect(reader)
+    check_no_misplaced_defect(reader)
     row = reader.decode<LogCells>(csv.RecordOptions { trim_cells: true })
     seen.add(row.load, row.log, line)
     entries.push(Entry { load: row.load, tag: row.log, timber: row.timber(line) })
@@ -256,59 +256,6 @@ fn could_join_two_logs(cells: [Text], at: Size) -> Bool {
   min(at + 1, cells.size - at) >= cells_in_a_log
     and lines[0].is_blank()
     and lines[lines.size - 1].is_blank()
-}
-
-// A defect that's written after a comma lands in the next column, where it wouldn't be deducted.
-fn check_no_stray_defect(reader: csv.Reader) {
-  for at, cell in reader.row {
-    if reader.names[at] != "defects" and looks_like_defect(cell) {
-      fail bad_defect(reader.line, cell, "belongs in the defects column, with `;` between defects")
-    }
-  }
-}
-
-// Looks for a kind before a digit and a unit after one, anywhere, so that a badly written defect
-// counts too.
-fn looks_like_defect(cell: Str) -> Bool {
-  // These two tests save reading most cells word by word.
-  if cell.size < "core1cm".size { return false }
-  text = cell.lower_ascii()
-  if not Kind.all.any(kind => text.contains(kind.name)) { return false }
-
-  var has_kind = false, has_unit = false, previous = Token.other, rest = text[..]
-  while first_token(rest) is some((token, after)) {
-    rest = after
-    if token is :space { continue }
-    has_kind = has_kind or (previous is :kind and token is :digit)
-    has_unit = has_unit or (previous is :digit and token is :unit)
-    previous = token
-  }
-
-  has_kind and has_unit
-}
-
-type Token = kind | unit | digit | space | other
-
-// Reads a whole run of letters, or else one character, and returns it with the text after it. The
-// text is in lower case.
-fn first_token(text: Str) -> (Token, Str)? {
-  (first, size) = try text.decode_char(0)
-  if first.is_space() { return (:space, text[size..]) }
-  if unicode.is_digit(first) { return (:digit, text[size..]) }
-  if not unicode.is_letter(first) { return (:other, text[size..]) }
-
-  var end = size
-  while text.decode_char(end) is some((char, width)) and unicode.is_letter(char) { end += width }
-  word = text[..end]
-  token: Token = if Kind.from_name(word) is not none {
-    :kind
-  } else if word is "cm" | "mm" | "deg" {
-    :unit
-  } else {
-    :other
-  }
-
-  (token, text[end..])
 }
 
 fn LogCells.timber(self, line: Int) -> Timber {
