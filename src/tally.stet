@@ -4,8 +4,8 @@ import ./logs { Diameter, Length, Timber }
 import ./names { Name }
 import ./tally/bad_line { BadLine }
 import ./tally/defect_cell { are_written_as, fits_in, parse_defects }
-import ./tally/ditto_marks { check_is_one_row }
 import ./tally/misplaced_defects { check_no_misplaced_defect }
+import ./tally/sheet
 
 pub data Entry { load: Name, tag: Name, timber: Timber }
 
@@ -59,7 +59,7 @@ fn read_columns(text: Str, needs_crews: Bool) -> Columns {
 
   var columns = csv.column_names<LogCells>()
   if needs_crews { columns.push("crew") }
-  read_rows(tidy(text, columns), needs_crews) catch failure {
+  read_rows(sheet.check_and_prepare(text, columns), needs_crews) catch failure {
     fail match failure {
       csv.ParseError(e) => BadLine { line: e.line, problem: "{e.kind.message()}" }
       csv.RecordError(e) => BadLine { line: e.line, problem: "{e.column}: {e.message}" }
@@ -86,51 +86,6 @@ spec fn are_spelled_one_way(names: [Name]) -> Bool {
     every other in names {
       name == other or name.look_alike_key() != other.look_alike_key()
     }
-  }
-}
-
-// A named reader skips only empty lines, and refuses a repeated heading unless it's empty. So this
-// empties each blank row, and each heading that isn't in `columns`. Every row keeps its line
-// number.
-fn tidy(text: Str, columns: [Text]) -> Text {
-  var reader = csv.reader(text, ','), emptied_lines = Set<Int>()
-  var headings = List<Text>(), heading_line = 1
-  while reader.next() {
-    if not reader.row.all(cell => cell.is_blank()) {
-      // This comes before cells are counted, since a wrong count wouldn't say what to change.
-      check_is_one_row(reader.row, reader.line)
-      if not headings.is_empty() { continue }
-      headings = reader.row.map(cell => "{cell.trim()}")
-      heading_line = reader.line
-    }
-
-    line_breaks = reader.row.sum(cell => cell.count("\n"))
-    for line in reader.line..=reader.line + line_breaks { emptied_lines.add(line) }
-  }
-
-  for column in columns { check_has_once(headings, column, heading_line) }
-  heading_row =
-    headings.map(heading => if columns.has(heading) { heading[..] } else { "" }).join(",")
-
-  var tidied = "", line = 0
-  for written in text.split('\n') {
-    line += 1
-    if line == heading_line { tidied.add(heading_row) }
-    if not emptied_lines.has(line) { tidied.add(written) }
-    tidied.push('\n')
-  }
-
-  tidied
-}
-
-fn check_has_once(headings: [Text], column: Str, line: Int) {
-  count = headings.count(heading => heading == column)
-  if count == 0 {
-    fail BadLine { line, problem: "there's no column named {column}" }
-  }
-
-  if count > 1 {
-    fail BadLine { line, problem: "there's more than one column named {column}" }
   }
 }
 
