@@ -4,6 +4,7 @@ import ./logs { Diameter, Length, Timber }
 import ./names { Name }
 import ./tally/bad_line { BadLine }
 import ./tally/defect_cell { are_written_as, fits_in, parse_defects }
+import ./tally/look_alikes { SeenCrews, SeenLogs, are_spelled_one_way, are_told_apart }
 import ./tally/misplaced_defects { check_no_misplaced_defect }
 import ./tally/sheet
 
@@ -76,19 +77,6 @@ spec fn has_no_look_alikes(entries: [Entry]) -> Bool {
   }
 }
 
-spec fn are_told_apart(load: Name, tag: Name, other_load: Name, other_tag: Name) -> Bool {
-  load.look_alike_key() != other_load.look_alike_key()
-    or (load == other_load and tag.look_alike_key() != other_tag.look_alike_key())
-}
-
-spec fn are_spelled_one_way(names: [Name]) -> Bool {
-  every name in names {
-    every other in names {
-      name == other or name.look_alike_key() != other.look_alike_key()
-    }
-  }
-}
-
 fn read_rows(text: Str, needs_crews: Bool) -> Columns {
   claim if succeeds {
     has_no_look_alikes(result.entries) and are_spelled_one_way(result.crews)
@@ -97,8 +85,8 @@ fn read_rows(text: Str, needs_crews: Bool) -> Columns {
   claim if succeeds and needs_crews { result.crews.size == result.entries.size }
 
   var reader = csv.named_reader(text, ',')
-  var entries = List<Entry>(), seen = SeenNames {}
-  var crews = List<Name>(), seen_crews = SeenCrews {}
+  var entries = List<Entry>(), seen = SeenLogs()
+  var crews = List<Name>(), seen_crews = SeenCrews()
   while reader.next() {
     invariant has_no_look_alikes(entries)
     invariant every entry in entries { seen.has(entry.load, entry.tag) }
@@ -117,65 +105,6 @@ fn read_rows(text: Str, needs_crews: Bool) -> Columns {
   }
 
   Columns { entries, crews }
-}
-
-data Sighting { name: Name, line: Int }
-data SeenLoad { first: Sighting, tags: Map<Text, Sighting> = Map() }
-
-// The loads so far and each one's tags, by their look-alike keys.
-data SeenNames { loads: Map<Text, SeenLoad> = Map() }
-
-spec fn SeenNames.has(self, load: Name, tag: Name) -> Bool {
-  @loads.get(load.look_alike_key()) is some(seen)
-    and seen.first.name == load
-    and seen.tags.has(tag.look_alike_key())
-}
-
-fn SeenNames.add(edit self, load: Name, tag: Name, line: Int) {
-  claim if succeeds { @has(load, tag) }
-  claim every other_load: Name, other_tag: Name {
-    if succeeds and (old self).has(other_load, other_tag) {
-      @has(other_load, other_tag) and are_told_apart(other_load, other_tag, load, tag)
-    }
-  }
-
-  edit seen = @loads.get_or_insert_by(load.look_alike_key(), () => SeenLoad {
-    first: Sighting { name: load, line },
-  })
-
-  if seen.first.name != load {
-    fail BadLine {
-      line,
-      problem: "load {load} looks like load {seen.first.name} on line {seen.first.line}",
-    }
-  }
-
-  key = tag.look_alike_key()
-  if seen.tags.get(key) is some(first) {
-    clash = if first.name == tag { "is also" } else { "looks like log {first.name}" }
-    fail BadLine { line, problem: "log {tag} of load {load} {clash} on line {first.line}" }
-  }
-
-  seen.tags[key] = Sighting { name: tag, line }
-}
-
-// The crews so far, by their look-alike keys.
-data SeenCrews { crews: Map<Text, Sighting> = Map() }
-
-spec fn SeenCrews.has(self, crew: Name) -> Bool {
-  @crews.get(crew.look_alike_key()) is some(first) and first.name == crew
-}
-
-fn SeenCrews.add(edit self, crew: Name, line: Int) {
-  claim if succeeds { @has(crew) }
-  claim every other: Name {
-    if (old self).has(other) { @has(other) }
-  }
-
-  edit first = @crews.get_or_insert_by(crew.look_alike_key(), () => Sighting { name: crew, line })
-  if first.name != crew {
-    fail BadLine { line, problem: "crew {crew} looks like crew {first.name} on line {first.line}" }
-  }
 }
 
 fn LogCells.timber(self, line: Int) -> Timber {
