@@ -1,12 +1,12 @@
-// Reads a tally: a CSV file with a row for each log.
+// Reads a tally: a CSV file with a row for each log. One bad row refuses the whole tally, since a
+// total that left it out would look complete.
 import csv
 import ./logs { Diameter, Length, Timber }
 import ./names { Name }
-import ./tally/bad_line { BadLine }
 import ./tally/defect_cell { are_written_as, fits_in, parse_defects }
 import ./tally/look_alikes { SeenCrews, SeenLogs, are_spelled_one_way, are_told_apart }
 import ./tally/misplaced_defects { check_no_misplaced_defect }
-import ./tally/sheet
+import ./tally/sheet { for_each_row }
 
 pub data Entry { load: Name, tag: Name, timber: Timber }
 
@@ -27,16 +27,20 @@ data CrewCell { crew: Name }
 
 CrewCell is csv.Csv
 
-// There's a crew for each entry if crews were asked for, and otherwise there are none.
-data Columns { entries: List<Entry>, crews: List<Name> }
-
 // Ignores any crew column.
 pub fn parse(text: Str) -> List<Entry> {
   // **No log twice.** Loads that look alike are one load, and no two of its tags look alike.
   claim if succeeds { has_no_look_alikes(result) }
 
-  columns = read_columns(text, needs_crews: false)
-  take columns.entries
+  var entries = List<Entry>(), seen = SeenLogs()
+  for_each_row(text, csv.column_names<LogCells>(), reader => {
+    invariant has_no_look_alikes(entries)
+    invariant every entry in entries { seen.has(entry.load, entry.tag) }
+
+    entries.push(read_entry(reader, edit seen))
+  })
+
+  entries
 }
 
 pub fn parse_with_crews(text: Str) -> List<CrewEntry> {
@@ -44,29 +48,19 @@ pub fn parse_with_crews(text: Str) -> List<CrewEntry> {
   claim if succeeds { has_no_look_alikes(result.map(log => log.entry)) }
   claim if succeeds { are_spelled_one_way(result.map(log => log.crew)) }
 
-  Columns { entries, crews } = take read_columns(text, needs_crews: true)
-  var logs = List<CrewEntry>()
-  for at, entry in take entries { logs.push(CrewEntry { crew: crews[at], entry }) }
+  var logs = List<CrewEntry>(), seen = SeenLogs(), seen_crews = SeenCrews()
+  for_each_row(text, csv.column_names<LogCells>() + csv.column_names<CrewCell>(), reader => {
+    invariant has_no_look_alikes(logs.map(log => log.entry))
+    invariant every log in logs { seen.has(log.entry.load, log.entry.tag) }
+    invariant every log in logs { seen_crews.has(log.crew) }
+
+    entry = read_entry(reader, edit seen)
+    crew = reader.decode<CrewCell>().crew
+    seen_crews.add(crew, reader.line)
+    logs.push(CrewEntry { crew, entry })
+  })
+
   logs
-}
-
-// One bad row refuses the whole tally, since a total that left it out would look complete.
-fn read_columns(text: Str, needs_crews: Bool) -> Columns {
-  claim if succeeds {
-    has_no_look_alikes(result.entries) and are_spelled_one_way(result.crews)
-  }
-
-  claim if succeeds and needs_crews { result.crews.size == result.entries.size }
-
-  var columns = csv.column_names<LogCells>()
-  if needs_crews { columns.push("crew") }
-  read_rows(sheet.check_and_prepare(text, columns), needs_crews) catch failure {
-    fail match failure {
-      csv.ParseError(e) => BadLine { line: e.line, problem: "{e.kind.message()}" }
-      csv.RecordError(e) => BadLine { line: e.line, problem: "{e.column}: {e.message}" }
-      BadLine(e) => e
-    }
-  }
 }
 
 spec fn has_no_look_alikes(entries: [Entry]) -> Bool {
@@ -77,34 +71,12 @@ spec fn has_no_look_alikes(entries: [Entry]) -> Bool {
   }
 }
 
-fn read_rows(text: Str, needs_crews: Bool) -> Columns {
-  claim if succeeds {
-    has_no_look_alikes(result.entries) and are_spelled_one_way(result.crews)
-  }
-
-  claim if succeeds and needs_crews { result.crews.size == result.entries.size }
-
-  var reader = csv.named_reader(text, ',')
-  var entries = List<Entry>(), seen = SeenLogs()
-  var crews = List<Name>(), seen_crews = SeenCrews()
-  while reader.next() {
-    invariant has_no_look_alikes(entries)
-    invariant every entry in entries { seen.has(entry.load, entry.tag) }
-    invariant every crew in crews { seen_crews.has(crew) }
-
-    line = reader.line
-    check_no_misplaced_defect(reader)
-    row = reader.decode<LogCells>(csv.RecordOptions { trim_cells: true })
-    seen.add(row.load, row.log, line)
-    entries.push(Entry { load: row.load, tag: row.log, timber: row.timber(line) })
-    if needs_crews {
-      crew = reader.decode<CrewCell>().crew
-      seen_crews.add(crew, line)
-      crews.push(crew)
-    }
-  }
-
-  Columns { entries, crews }
+// Reads the log in the reader's current row.
+fn read_entry(reader: csv.Reader, edit seen: SeenLogs) -> Entry {
+  check_no_misplaced_defect(reader)
+  cells = reader.decode<LogCells>(csv.RecordOptions { trim_cells: true })
+  seen.add(cells.load, cells.log, reader.line)
+  Entry { load: cells.load, tag: cells.log, timber: cells.timber(reader.line) }
 }
 
 fn LogCells.timber(self, line: Int) -> Timber {

@@ -12,13 +12,15 @@ pub fn check_no_misplaced_defect(reader: csv.Reader) {
   }
 }
 
+const kind_words: List<Text> = Kind.all.map(kind => "{kind.name}")
+
 // Looks for a kind before a digit and a unit after one, anywhere, so that a badly written defect
 // counts too.
 fn looks_like_defect(cell: Str) -> Bool {
   // These two tests save reading most cells word by word.
   if cell.size < "core1cm".size { return false }
   text = cell.lower_ascii()
-  if not Kind.all.any(kind => text.contains(kind.name)) { return false }
+  if not kind_words.any(word => text.contains(word)) { return false }
 
   var has_kind = false, has_unit = false, previous = Token.other, rest = text[..]
   while first_token(rest) is some((token, after)) {
@@ -45,7 +47,7 @@ fn first_token(text: Str) -> (Token, Str)? {
   var end = size
   while text.decode_char(end) is some((char, width)) and unicode.is_letter(char) { end += width }
   word = text[..end]
-  token: Token = if Kind.from_name(word) is not none {
+  token: Token = if kind_words.has(word) {
     :kind
   } else if word is "cm" | "mm" | "deg" {
     :unit

@@ -3,9 +3,29 @@ import csv
 import ./bad_line { BadLine }
 import ./ditto_marks { check_is_one_row }
 
+// Passes `handle` a reader that's at each row in turn, apart from the headings and blank rows. The
+// reader has names for just `columns`.
+pub fn for_each_row(
+  text: Str,
+  columns: [Text],
+  handle: fn(csv.Reader) fails BadLine | csv.RecordError,
+) {
+  {
+    prepared = check_and_prepare(text, columns)
+    var reader = csv.named_reader(prepared, ',')
+    while reader.next() { handle(reader) }
+  } catch failure {
+    fail match failure {
+      csv.ParseError(e) => BadLine { line: e.line, problem: "{e.kind.message()}" }
+      csv.RecordError(e) => BadLine { line: e.line, problem: "{e.column}: {e.message}" }
+      BadLine(e) => e
+    }
+  }
+}
+
 // Refuses stray quotes anywhere, and then any of `columns` that's missing or repeated. Otherwise
 // it returns the text in a form that a named reader accepts, with every row still on its own line.
-pub fn check_and_prepare(text: Str, columns: [Text]) -> Text {
+fn check_and_prepare(text: Str, columns: [Text]) -> Text {
   outline = check_quotes_and_outline(text)
   for column in columns { outline.check_has_once(column) }
   outline.without_ignored_parts(text, columns)
