@@ -18,6 +18,11 @@ pub Name is FromText {
   // Drops invisible characters and the spaces at each end, puts one plain space between words, and
   // joins each accent to its letter.
   fn read(typed: Str) -> Name? {
+    // Most names have nothing to tidy, and this saves three copies.
+    if not typed.is_blank() and typed.bytes.all(byte => byte is '!'..='~') {
+      return Name { spelling: typed }
+    }
+
     var visible = ""
     for char in typed.chars {
       if not unicode.is_default_ignorable(char) { visible.push_char(char) }

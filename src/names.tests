@@ -1,4 +1,3 @@
-// These tests read names from a tally, as the program does.
 import ./tally { parse }
 import ./tally/helpers { header, problem_in }
 
@@ -51,4 +50,9 @@ test "a name of nothing but spaces and invisible characters is refused" (disguis
   blank = disguise.cell(each("", " "))
   expect problem_in("{header}{blank},1,410,300,260,") == "2: load: can't be blank"
   expect problem_in("{header}A,{blank},410,300,260,") == "2: log: can't be blank"
+}
+
+test "a name in ASCII is read as it would be with a space after it" (letters: List<Ascii>) {
+  typed = letters.map(letter => "{Char(letter)}").join("")
+  expect Name.read(typed) == Name.read("{typed} ")
 }
