@@ -38,7 +38,7 @@ These are the ones that neither SPEC.md nor README.md gives.
   headings or the rows.
 - Blank rows are skipped, wherever they are and however many cells they have.
 - A load's rows needn't be together, and loads are listed in the order that they first appear.
-- A log may be wider at the top than at the butt. It can be up to 200 m long and 20 m thick.
+- A log may be wider at the top than at the butt.
 - A carriage return alone inside quotes counts as a line break.
 - A defect that can't be read is refused with an example: of a shell if it begins with that word,
   and otherwise of a core and a wedge.
