@@ -1,7 +1,7 @@
-import ./harvests { Felled, Harvest, csv_of, defect_text, entries_of }
+import ./harvests { Harvest, csv_of, entries_of }
 import ./names { Disguise }
 import ./samples { named }
-import ./tally/helpers { crew_header, header, joined_rows, noted_header, problem_in }
+import ./tally/helpers { crew_header, header, noted_header, problem_in }
 
 test "a tally is read as a spreadsheet or a person would write it" {
   text = "\u{feff}log, load,crew,length_cm,top_mm,butt_mm,defects\r\n7, T 1 ,Ann,410,260,300,\r\n,,,,,,\r\n"
